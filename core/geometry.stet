@@ -1,0 +1,41 @@
+// Points, and exact tests of where they lie. Every Int is a valid coordinate.
+
+must only panic explicitly
+
+// x grows to the east, and y to the north.
+pub data Point { x: Int, y: Int }
+
+// Points are ordered from west to east, and from south to north where they have the same x.
+pub Point is Ordered
+
+pub Point is Shown {
+  fn text(self) -> Text { "({@x}, {@y})" }
+}
+
+pub fn Point.new(x: Int, y: Int) -> Point { Point { x, y } }
+
+// A side of a path, for someone who walks along it.
+pub type Side = left | right
+
+// Twice the area of a triangle, which is negative if its corners are in clockwise order.
+pub spec fn signed_area(a: Point, b: Point, c: Point) -> Int {
+  (b.x - a.x) * (c.y - a.y) - (b.y - a.y) * (c.x - a.x)
+}
+
+// Returns the side of the line through `from` and `to` that this point is on, or none if it's on
+// the line.
+pub fn Point.side_of(self, from: Point, to: Point) -> Side? {
+  claim (result == :left) == (signed_area(from, to, self) > 0)
+  claim (result == :right) == (signed_area(from, to, self) < 0)
+
+  // The area is the sum of these three. Each fits in an i128, though their sum may not.
+  first = cross(from, to)
+  second = cross(to, self)
+  third = cross(self, from)
+
+  // If the first two overflow, they have the same sign, and they outweigh the third.
+  partial = first.checked_add(second) else return if first > 0 { :left } else { :right }
+  if partial > -third { :left } else if partial < -third { :right } else { none }
+}
+
+fn cross(a: Point, b: Point) -> i128 { i128(a.x) * b.y - i128(a.y) * b.x }
