@@ -1,0 +1,77 @@
+// Records which rays a path crosses, and cancels the crossings that undo each other.
+//
+// Each peg's ray runs north, and leans west by too little to reach any other point. So no two rays
+// meet, no corner of a path is ever on one, and a point is west of a ray's line exactly when it
+// comes before the peg in the order of points.
+
+must only panic explicitly
+
+import ./geometry { Point }
+import ./pegs { SortedPegs }
+
+// The way that a path is going around a peg. It's clockwise if it crosses the ray heading east.
+pub type Direction = clockwise | counterclockwise
+
+pub data Crossing { peg: Point, direction: Direction }
+
+// Segment i runs from point i of the path to the next one, if there is one.
+pub data Collision { peg: Point, segment: Size }
+
+pub type Refusal = empty_path | through_peg(Collision)
+
+pub Refusal is Shown {
+  fn text(self) -> Text {
+    match self {
+      :empty_path => "the path has no points"
+      :through_peg(hit) => "segment {hit.segment} of the path runs through the peg at {hit.peg}"
+    }
+  }
+}
+
+pub fn reduced_record(pegs: SortedPegs, path: [Point]) -> List<Crossing> fails Refusal {
+  var from = path.first() else fail :empty_path
+  var record = List<Crossing>()
+
+  // The first step goes nowhere. It's there so that a path of one point is tested too.
+  for at, to in path {
+    if trace_segment(edit record, pegs, from, to) is some(peg) {
+      fail :through_peg(Collision { peg, segment: max(at - 1, 0) })
+    }
+
+    from = to
+  }
+
+  record
+}
+
+// Adds a segment's crossings to the record. If the segment runs into a peg, this stops there and
+// returns that peg.
+fn trace_segment(edit record: List<Crossing>, pegs: SortedPegs, from: Point, to: Point) -> Point? {
+  if from <= to {
+    for at in pegs.count_before(from)..pegs.count_up_to(to) {
+      peg = pegs.points[at]
+      side = peg.side_of(from, to) else return peg
+      if side == :right {
+        push_or_cancel(edit record, Crossing { peg, direction: :clockwise })
+      }
+    }
+  } else {
+    for at in reverse pegs.count_before(to)..pegs.count_up_to(from) {
+      peg = pegs.points[at]
+      side = peg.side_of(from, to) else return peg
+      if side == :left {
+        push_or_cancel(edit record, Crossing { peg, direction: :counterclockwise })
+      }
+    }
+  }
+
+  none
+}
+
+fn push_or_cancel(edit record: List<Crossing>, next: Crossing) {
+  if record.last() is some(last) and last.peg == next.peg and last.direction != next.direction {
+    record.pop()
+  } else {
+    record.push(next)
+  }
+}
