@@ -30,3 +30,9 @@ pub fn Board.new(pegs: [Point]) -> Board { Board { pegs, sorted: SortedPegs(pegs
 pub fn Board.record(self, path: [Point]) -> List<Crossing> fails Refusal {
   records.reduced_record(@sorted, path)
 }
+
+// Returns whether one path can be moved onto the other, with its ends held still, without passing
+// over a peg. That's false if their ends differ. If both are refused, this fails for `a`.
+pub fn Board.are_equivalent(self, a: [Point], b: [Point]) -> Bool fails Refusal {
+  @record(a) == @record(b) and a.first() == b.first() and a.last() == b.last()
+}

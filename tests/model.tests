@@ -1,0 +1,57 @@
+// Slow, plain answers to compare the package with. They call none of its code, and only work for
+// coordinates that are far from overflowing.
+import taut { Point }
+
+pub fn area(a: Point, b: Point, c: Point) -> Int {
+  (b.x - a.x) * (c.y - a.y) - (b.y - a.y) * (c.x - a.x)
+}
+
+// The dot product of the vectors from `origin` to the other two points.
+pub fn dot(origin: Point, a: Point, b: Point) -> Int {
+  (a.x - origin.x) * (b.x - origin.x) + (a.y - origin.y) * (b.y - origin.y)
+}
+
+pub fn is_on_segment(peg: Point, a: Point, b: Point) -> Bool {
+  area(a, b, peg) == 0 and dot(peg, a, b) <= 0
+}
+
+pub fn hits_a_peg(pegs: [Point], path: [Point]) -> Bool {
+  for at, point in path {
+    if pegs.any(peg => is_on_segment(peg, path[max(at - 1, 0)], point)) { return true }
+  }
+
+  false
+}
+
+// A reduced record for other rays than the package's. These run east at a slope of 1 in 1009, so on
+// a grid that's narrower than that, none of them meets a second peg.
+pub fn word(pegs: [Point], path: [Point]) -> List<(Point, Bool)> {
+  distinct = Set.of(pegs).keys()
+  var letters = List<(Point, Bool)>()
+  for at in 1..path.size {
+    is_rising = height(path[at - 1]) < height(path[at])
+    (low, high) = if is_rising { (path[at - 1], path[at]) } else { (path[at], path[at - 1]) }
+    var crossed = distinct.filter(peg => {
+      height(low) <= height(peg) < height(high) and area(low, high, peg) > 0
+    })
+
+    crossed.sort_by(peg => if is_rising { height(peg) } else { -height(peg) })
+    for peg in crossed { letters.push((peg, is_rising)) }
+  }
+
+  while cancel_one_pair(edit letters) {}
+  letters
+}
+
+fn height(point: Point) -> Int { 1009 * point.y - point.x }
+
+fn cancel_one_pair(edit letters: List<(Point, Bool)>) -> Bool {
+  for at in reverse 1..letters.size {
+    if letters[at - 1] == (letters[at].0, not letters[at].1) {
+      letters.remove_range(at - 1, at + 1)
+      return true
+    }
+  }
+
+  false
+}
