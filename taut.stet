@@ -8,20 +8,34 @@ pub module
 
 must only panic explicitly
 
+import ./core/funnel
 import ./core/geometry
 import ./core/pegs { SortedPegs }
 import ./core/record as records
+import ./core/route
 
 pub type Side = geometry.Side
 
 pub type Point = geometry.Point
 pub type Crossing = records.Crossing
 pub type Direction = records.Direction
+pub type Contact = funnel.Contact
 pub type Refusal = records.Refusal
 pub type Collision = records.Collision
 
 // A set of pegs. Make one, and use it for any number of paths.
 pub type Board { pub readonly pegs: List<Point>, sorted: SortedPegs }
+
+// A path that has been pulled taut. It runs straight from its start to each contact's peg in turn,
+// and then to its end.
+pub type TautPath {
+  pub readonly start: Point,
+  pub readonly contacts: List<Contact>,
+  pub readonly end: Point,
+  pub readonly record: List<Crossing>,
+}
+
+pub TautPath is Equal
 
 pub fn Board.new(pegs: [Point]) -> Board { Board { pegs, sorted: SortedPegs(pegs) } }
 
@@ -36,3 +50,23 @@ pub fn Board.record(self, path: [Point]) -> List<Crossing> fails Refusal {
 pub fn Board.are_equivalent(self, a: [Point], b: [Point]) -> Bool fails Refusal {
   @record(a) == @record(b) and a.first() == b.first() and a.last() == b.last()
 }
+
+// Returns the shortest path that this one can shrink to, with its ends held still, without passing
+// over a peg.
+pub fn Board.tighten(self, path: [Point]) -> TautPath fails Refusal {
+  record = @record(path)
+  start = path[0]
+  end = path[path.size - 1]
+  TautPath { start, contacts: route.contacts(@sorted, start, record, end), end, record }
+}
+
+// Returns the start, each contact's peg and the end. These points don't say which side a peg is on,
+// so if there's a contact, they're refused as a path.
+pub fn TautPath.points(self) -> List<Point> {
+  [@start] + @contacts.map(contact => contact.peg) + [@end]
+}
+
+pub fn TautPath.length(self) -> F64 { length(@points()) }
+
+// Returns the length of any path. It's rounded, to about 15 significant digits.
+pub fn length(path: [Point]) -> F64 { geometry.length(path) }

@@ -1,0 +1,88 @@
+// The funnel algorithm, which finds the shortest path that passes a series of pegs on given sides.
+
+must only panic explicitly
+
+import ./geometry { Point, Side }
+
+// A place where the taut path touches a peg. The path bends toward `side`, which is the side that
+// the peg is on, or else runs straight on. `wraps` counts the complete loops that it makes around
+// the peg here, on top of that bend.
+pub data Contact { peg: Point, side: Side, wraps: Size }
+
+// `reversals` counts how often the path turns between eastward and westward at this peg.
+type Touch { peg: Point, side: Side, reversals: Size = 0 }
+
+// The last settled point is the apex. Each chain is the shortest path from there to the latest peg
+// that was passed on its side, and later pegs may still lift the path off it.
+pub type Funnel {
+  start: Point,
+  settled: List<Touch> = [],
+  left: Deque<Point> = Deque(),
+  right: Deque<Point> = Deque(),
+}
+
+pub fn Funnel.new(start: Point) -> Funnel { Funnel { start } }
+
+// Extends the path past a peg, which is on the given side of it. The peg has to be the next one in
+// the direction that the path is heading, or else the last one again, which turns the path around.
+pub fn Funnel.pass(edit self, peg: Point, side: Side) {
+  if peg != (@chain(side).last() else @apex()) {
+    @pull_toward(peg, side)
+    @chain(side).push_back(peg)
+    return
+  }
+
+  // Nothing can lift a path off a peg that it doubles back around.
+  @settle_chain(side)
+  edit touch = @settled.last() else panic("a path doesn't start on a peg")
+  touch.reversals += 1
+}
+
+pub fn Funnel.finish(take self, end: Point) -> List<Contact> {
+  // The end is on neither side, so either chain can lead to it.
+  @pull_toward(end, :left)
+  @settle_chain(:left)
+
+  List.filled_by(@settled.size, at => {
+    touch = @settled[at]
+    before = @settled.get(at - 1)?.peg else @start
+    after = @settled.get(at + 1)?.peg else end
+    Contact { peg: touch.peg, side: touch.side, wraps: touch.wraps(before, after) }
+  })
+}
+
+fn Funnel.apex(self) -> Point { @settled.last()?.peg else @start }
+
+fn Funnel.chain(self, side: Side) -> edit Deque<Point> {
+  if side == :left { @left } else { @right }
+}
+
+// Makes this side's chain the pegs that the shortest path from the apex to the target touches. A
+// peg that's exactly in line counts as touched, or the result wouldn't say which side it's on.
+fn Funnel.pull_toward(edit self, target: Point, side: Side) {
+  other_side = side.opposite()
+  while @chain(side).last() is some(peg) {
+    before = @chain(side).get(@chain(side).size - 2) else @apex()
+    if target.side_of(before, peg) != other_side { return }
+    @chain(side).pop_back()
+  }
+
+  // The path has come off every peg on this side, so it may now catch on those across from it.
+  while @chain(other_side).first() is some(peg) and target.side_of(@apex(), peg) != side {
+    @settled.push(Touch { peg, side: other_side })
+    @chain(other_side).pop_front()
+  }
+}
+
+fn Funnel.settle_chain(edit self, side: Side) {
+  while @chain(side).pop_front() is some(peg) { @settled.push(Touch { peg, side }) }
+  @chain(side.opposite()).clear()
+}
+
+// Two reversals make a loop, but the last loop falls short if the path leaves it before it's back
+// on the heading that it arrived with.
+fn Touch.wraps(self, before: Point, after: Point) -> Size {
+  falls_short = @reversals % 2 == 0 and after.side_of(before, @peg) == @side.opposite()
+  if not falls_short { return @reversals / 2 }
+  Size.of(@reversals / 2 - 1) else panic("a taut path never bends away from a peg")
+}
