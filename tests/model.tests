@@ -55,3 +55,9 @@ fn cancel_one_pair(edit letters: List<(Point, Bool)>) -> Bool {
 
   false
 }
+
+pub fn length(path: [Point]) -> F64 {
+  var total = 0.0
+  for at in 1..path.size { total += F64(dot(path[at - 1], path[at], path[at])).sqrt() }
+  total
+}
