@@ -13,6 +13,7 @@ import ./core/geometry
 import ./core/pegs { SortedPegs }
 import ./core/record as records
 import ./core/route
+import ./core/turns
 
 pub type Side = geometry.Side
 
@@ -33,6 +34,10 @@ pub type TautPath {
   pub readonly contacts: List<Contact>,
   pub readonly end: Point,
   pub readonly record: List<Crossing>,
+
+  // The full turns around each of the board's pegs, in the order that they were given. That's the
+  // angle that the path sweeps as the peg sees it, without the fraction. Clockwise is negative.
+  pub readonly turns: List<Int>,
 }
 
 pub TautPath is Equal
@@ -57,7 +62,13 @@ pub fn Board.tighten(self, path: [Point]) -> TautPath fails Refusal {
   record = @record(path)
   start = path[0]
   end = path[path.size - 1]
-  TautPath { start, contacts: route.contacts(@sorted, start, record, end), end, record }
+  TautPath {
+    start,
+    contacts: route.contacts(@sorted, start, record, end),
+    end,
+    record,
+    turns: turns.around_each(@pegs, start, record, end),
+  }
 }
 
 // Returns the start, each contact's peg and the end. These points don't say which side a peg is on,

@@ -10,7 +10,10 @@ import ./geometry { Point }
 import ./pegs { SortedPegs }
 
 // The way that a path is going around a peg. It's clockwise if it crosses the ray heading east.
-pub type Direction = clockwise | counterclockwise
+pub table Direction | sign: Int {
+  clockwise         | -1
+  counterclockwise  | 1
+}
 
 pub data Crossing { peg: Point, direction: Direction }
 

@@ -1,5 +1,6 @@
 // Slow, plain answers to compare the package with. They call none of its code, and only work for
 // coordinates that are far from overflowing.
+import math { tau }
 import taut { Point }
 
 pub fn area(a: Point, b: Point, c: Point) -> Int {
@@ -60,4 +61,16 @@ pub fn length(path: [Point]) -> F64 {
   var total = 0.0
   for at in 1..path.size { total += F64(dot(path[at - 1], path[at], path[at])).sqrt() }
   total
+}
+
+// Adds up the angle that each segment spans, as the peg sees it.
+pub fn full_turns(peg: Point, path: [Point]) -> Int {
+  var angle = 0.0
+  for at in 1..path.size {
+    angle += F64(area(peg, path[at - 1], path[at])).atan2(F64(dot(peg, path[at - 1], path[at])))
+  }
+
+  // Rounding may leave an exact turn just short. On a small grid, no other angle comes that close.
+  count = (angle.abs() / tau + 1e-9).floor().to_int() else panic("the angle is finite")
+  if angle < 0.0 { -count } else { count }
 }
