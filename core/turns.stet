@@ -13,7 +13,9 @@ pub fn around_each(pegs: [Point], start: Point, crossings: [Crossing], end: Poin
 
 fn net_crossings(crossings: [Crossing]) -> Map<Point, Int> {
   var net = Map<Point, Int>()
-  for crossing in crossings {
+  for at, crossing in crossings {
+    invariant every _, count in net { -at <= count <= at }
+
     net.get_or_insert(crossing.peg, 0) += crossing.direction.sign
   }
 
