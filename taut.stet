@@ -26,6 +26,7 @@ pub type Collision = records.Collision
 
 // A set of pegs. Make one, and use it for any number of paths.
 pub type Board { pub readonly pegs: List<Point>, sorted: SortedPegs }
+  claim every peg: Point { @sorted.points.has(peg) == @pegs.has(peg) }
 
 // A path that has been pulled taut. It runs straight from its start to each contact's peg in turn,
 // and then to its end.
@@ -42,23 +43,37 @@ pub type TautPath {
 
 pub TautPath is Equal
 
-pub fn Board.new(pegs: [Point]) -> Board { Board { pegs, sorted: SortedPegs(pegs) } }
+pub fn Board.new(pegs: [Point]) -> Board {
+  claim result.pegs == pegs
+
+  Board { pegs, sorted: SortedPegs(pegs) }
+}
+
+pub spec fn Board.refuses(self, path: [Point]) -> Bool {
+  path.size == 0 or records.hits_a_peg(@pegs, path)
+}
 
 // Returns the path's crossings of the rays that run north from the pegs, in order, without those
 // that undo each other.
 pub fn Board.record(self, path: [Point]) -> List<Crossing> fails Refusal {
+  claim fails == @refuses(path)
+
   records.reduced_record(@sorted, path)
 }
 
 // Returns whether one path can be moved onto the other, with its ends held still, without passing
 // over a peg. That's false if their ends differ. If both are refused, this fails for `a`.
 pub fn Board.are_equivalent(self, a: [Point], b: [Point]) -> Bool fails Refusal {
+  claim fails == (@refuses(a) or @refuses(b))
+
   @record(a) == @record(b) and a.first() == b.first() and a.last() == b.last()
 }
 
 // Returns the shortest path that this one can shrink to, with its ends held still, without passing
 // over a peg.
 pub fn Board.tighten(self, path: [Point]) -> TautPath fails Refusal {
+  claim fails == @refuses(path)
+
   record = @record(path)
   start = path[0]
   end = path[path.size - 1]

@@ -28,6 +28,19 @@ pub spec fn signed_area(a: Point, b: Point, c: Point) -> Int {
   (b.x - a.x) * (c.y - a.y) - (b.y - a.y) * (c.x - a.x)
 }
 
+// The segment includes both of its ends, which may be the same point.
+pub spec fn is_on_segment(point: Point, a: Point, b: Point) -> Bool {
+  signed_area(a, b, point) == 0
+    and min(a.x, b.x) <= point.x <= max(a.x, b.x)
+    and min(a.y, b.y) <= point.y <= max(a.y, b.y)
+}
+
+// Along any line, the order of points is the order in which they lie.
+pub proof fn segments_follow_the_order(point: Point, a: Point, b: Point) {
+  claim is_on_segment(point, a, b)
+    == (signed_area(a, b, point) == 0 and (a <= point <= b or b <= point <= a))
+}
+
 // Returns the side of the line through `from` and `to` that this point is on, or none if it's on
 // the line.
 pub fn Point.side_of(self, from: Point, to: Point) -> Side? {

@@ -6,7 +6,7 @@
 
 must only panic explicitly
 
-import ./geometry { Point }
+import ./geometry { Point, is_on_segment }
 import ./pegs { SortedPegs }
 
 // The way that a path is going around a peg. It's clockwise if it crosses the ray heading east.
@@ -31,12 +31,25 @@ pub Refusal is Shown {
   }
 }
 
+pub spec fn hits_a_peg(pegs: [Point], path: [Point]) -> Bool {
+  any at in 0..path.size {
+    any peg in pegs { is_on_segment(peg, path[max(at - 1, 0)], path[at]) }
+  }
+}
+
 pub fn reduced_record(pegs: SortedPegs, path: [Point]) -> List<Crossing> fails Refusal {
+  claim fails == (path.size == 0 or hits_a_peg(pegs.points, path))
+
   var from = path.first() else fail :empty_path
   var record = List<Crossing>()
 
   // The first step goes nowhere. It's there so that a path of one point is tested too.
   for at, to in path {
+    invariant from == path[max(at - 1, 0)]
+    invariant every i in 0..at {
+      every peg in pegs.points { not is_on_segment(peg, path[max(i - 1, 0)], path[i]) }
+    }
+
     if trace_segment(edit record, pegs, from, to) is some(peg) {
       fail :through_peg(Collision { peg, segment: max(at - 1, 0) })
     }
@@ -50,6 +63,19 @@ pub fn reduced_record(pegs: SortedPegs, path: [Point]) -> List<Crossing> fails R
 // Adds a segment's crossings to the record. If the segment runs into a peg, this stops there and
 // returns that peg.
 fn trace_segment(edit record: List<Crossing>, pegs: SortedPegs, from: Point, to: Point) -> Point? {
+  claim if result is some(hit) {
+    pegs.points.has(hit) and is_on_segment(hit, from, to)
+  } else {
+    every peg in pegs.points { not is_on_segment(peg, from, to) }
+  }
+
+  prove every peg in pegs.points {
+    is_on_segment(peg, from, to)
+      == (geometry.signed_area(from, to, peg) == 0 and (from <= peg <= to or to <= peg <= from))
+  } by {
+    geometry.segments_follow_the_order(peg, from, to)
+  }
+
   if from <= to {
     for at in pegs.count_before(from)..pegs.count_up_to(to) {
       peg = pegs.points[at]
