@@ -57,6 +57,11 @@ pub spec fn Board.refuses(self, path: [Point]) -> Bool {
 // that undo each other.
 pub fn Board.record(self, path: [Point]) -> List<Crossing> fails Refusal {
   claim fails == @refuses(path)
+  claim if succeeds {
+    result == records.reduced(records.path_crossings(@sorted.points, path))
+  }
+
+  claim if succeeds { records.is_reduced(result) }
 
   records.reduced_record(@sorted, path)
 }
@@ -65,6 +70,13 @@ pub fn Board.record(self, path: [Point]) -> List<Crossing> fails Refusal {
 // over a peg. That's false if their ends differ. If both are refused, this fails for `a`.
 pub fn Board.are_equivalent(self, a: [Point], b: [Point]) -> Bool fails Refusal {
   claim fails == (@refuses(a) or @refuses(b))
+  claim if succeeds {
+    if a.first() == b.first() and a.last() == b.last() {
+      result == (@record(a) == @record(b))
+    } else {
+      not result
+    }
+  }
 
   @record(a) == @record(b) and a.first() == b.first() and a.last() == b.last()
 }

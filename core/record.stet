@@ -4,9 +4,11 @@
 // meet, no corner of a path is ever on one, and a point is west of a ray's line exactly when it
 // comes before the peg in the order of points.
 
+part record_rules
+
 must only panic explicitly
 
-import ./geometry { Point, is_on_segment }
+import ./geometry { Point, is_on_segment, signed_area }
 import ./pegs { SortedPegs }
 
 // The way that a path is going around a peg. It's clockwise if it crosses the ray heading east.
@@ -31,20 +33,16 @@ pub Refusal is Shown {
   }
 }
 
-pub spec fn hits_a_peg(pegs: [Point], path: [Point]) -> Bool {
-  any at in 0..path.size {
-    any peg in pegs { is_on_segment(peg, path[max(at - 1, 0)], path[at]) }
-  }
-}
-
 pub fn reduced_record(pegs: SortedPegs, path: [Point]) -> List<Crossing> fails Refusal {
   claim fails == (path.size == 0 or hits_a_peg(pegs.points, path))
+  claim if succeeds { result == reduced(path_crossings(pegs.points, path)) }
 
   var from = path.first() else fail :empty_path
   var record = List<Crossing>()
 
   // The first step goes nowhere. It's there so that a path of one point is tested too.
   for at, to in path {
+    invariant record == reduced(path_crossings(pegs.points, path[..at]))
     invariant from == path[max(at - 1, 0)]
     invariant every i in 0..at {
       every peg in pegs.points { not is_on_segment(peg, path[max(i - 1, 0)], path[i]) }
@@ -54,6 +52,11 @@ pub fn reduced_record(pegs: SortedPegs, path: [Point]) -> List<Crossing> fails R
       fail :through_peg(Collision { peg, segment: max(at - 1, 0) })
     }
 
+    proof cancels_in_parts(
+      [],
+      path_crossings(pegs.points, path[..at]),
+      segment_crossings(pegs.points, from, to),
+    )
     from = to
   }
 
@@ -69,15 +72,23 @@ fn trace_segment(edit record: List<Crossing>, pegs: SortedPegs, from: Point, to:
     every peg in pegs.points { not is_on_segment(peg, from, to) }
   }
 
+  claim if result is none {
+    record == canceled_onto(old record, segment_crossings(pegs.points, from, to))
+  }
+
   prove every peg in pegs.points {
     is_on_segment(peg, from, to)
-      == (geometry.signed_area(from, to, peg) == 0 and (from <= peg <= to or to <= peg <= from))
+      == (signed_area(from, to, peg) == 0 and (from <= peg <= to or to <= peg <= from))
   } by {
     geometry.segments_follow_the_order(peg, from, to)
   }
 
   if from <= to {
+    proof eastward_skips(pegs.points, from, to, 0, pegs.count_before(from))
+    proof eastward_skips(pegs.points, from, to, pegs.count_up_to(to), pegs.points.size)
     for at in pegs.count_before(from)..pegs.count_up_to(to) {
+      invariant record == canceled_onto(old record, eastward(pegs.points[..at], from, to))
+
       peg = pegs.points[at]
       side = peg.side_of(from, to) else return peg
       if side == :right {
@@ -85,7 +96,11 @@ fn trace_segment(edit record: List<Crossing>, pegs: SortedPegs, from: Point, to:
       }
     }
   } else {
+    proof westward_skips(pegs.points, from, to, 0, pegs.count_before(to))
+    proof westward_skips(pegs.points, from, to, pegs.count_up_to(from), pegs.points.size)
     for at in reverse pegs.count_before(to)..pegs.count_up_to(from) {
+      invariant record == canceled_onto(old record, westward(pegs.points[at..], from, to))
+
       peg = pegs.points[at]
       side = peg.side_of(from, to) else return peg
       if side == :left {
@@ -98,6 +113,8 @@ fn trace_segment(edit record: List<Crossing>, pegs: SortedPegs, from: Point, to:
 }
 
 fn push_or_cancel(edit record: List<Crossing>, next: Crossing) {
+  claim record == followed_by(old record, next)
+
   if record.last() is some(last) and last.peg == next.peg and last.direction != next.direction {
     record.pop()
   } else {

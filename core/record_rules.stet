@@ -1,0 +1,80 @@
+// What a reduced record is, said slowly and plainly for the claims, and the lemmas that they need.
+
+part of record
+
+pub spec fn hits_a_peg(pegs: [Point], path: [Point]) -> Bool {
+  any at in 0..path.size {
+    any peg in pegs { is_on_segment(peg, path[max(at - 1, 0)], path[at]) }
+  }
+}
+
+// Every crossing that a path makes, in order. The pegs have to be sorted.
+pub spec fn path_crossings(pegs: [Point], path: [Point]) -> [Crossing] {
+  if path.size == 0 { return [] }
+  last = path.size - 1
+  path_crossings(pegs, path[..last]) + segment_crossings(pegs, path[max(last - 1, 0)], path[last])
+}
+
+spec fn segment_crossings(pegs: [Point], from: Point, to: Point) -> [Crossing] {
+  if from <= to { eastward(pegs, from, to) } else { westward(pegs, from, to) }
+}
+
+spec fn eastward(pegs: [Point], from: Point, to: Point) -> [Crossing] {
+  peg = pegs.last() else return []
+  earlier = eastward(pegs[..pegs.size - 1], from, to)
+  is_crossed = from < peg < to and signed_area(from, to, peg) < 0
+  if is_crossed { earlier + [Crossing { peg, direction: :clockwise }] } else { earlier }
+}
+
+spec fn westward(pegs: [Point], from: Point, to: Point) -> [Crossing] {
+  peg = pegs.first() else return []
+  earlier = westward(pegs[1..], from, to)
+  is_crossed = to < peg < from and signed_area(from, to, peg) > 0
+  if is_crossed { earlier + [Crossing { peg, direction: :counterclockwise }] } else { earlier }
+}
+
+pub spec fn reduced(crossings: [Crossing]) -> [Crossing] { canceled_onto([], crossings) }
+
+pub spec fn is_reduced(record: [Crossing]) -> Bool {
+  every at in 1..record.size { not undoes(record[at - 1], record[at]) }
+}
+
+spec fn undoes(a: Crossing, b: Crossing) -> Bool { a.peg == b.peg and a.direction != b.direction }
+
+spec fn canceled_onto(record: [Crossing], crossings: [Crossing]) -> [Crossing] {
+  claim if is_reduced(record) { is_reduced(result) }
+
+  last = crossings.last() else return record
+  followed_by(canceled_onto(record, crossings[..crossings.size - 1]), last)
+}
+
+spec fn followed_by(record: [Crossing], next: Crossing) -> [Crossing] {
+  if record.last() is some(last) and undoes(last, next) {
+    record[..record.size - 1]
+  } else {
+    record + [next]
+  }
+}
+
+proof fn cancels_in_parts(record: [Crossing], a: [Crossing], b: [Crossing]) {
+  claim canceled_onto(record, a + b) == canceled_onto(canceled_onto(record, a), b)
+
+  if b.size > 0 { cancels_in_parts(record, a, b[..b.size - 1]) }
+}
+
+// A run of pegs that a segment doesn't reach adds no crossings.
+proof fn eastward_skips(pegs: [Point], from: Point, to: Point, low: Int, high: Int) {
+  require 0 <= low <= high <= pegs.size
+  require every at in low..high { not (from < pegs[at] < to) }
+  claim eastward(pegs[..high], from, to) == eastward(pegs[..low], from, to)
+
+  if low < high { eastward_skips(pegs, from, to, low, high - 1) }
+}
+
+proof fn westward_skips(pegs: [Point], from: Point, to: Point, low: Int, high: Int) {
+  require 0 <= low <= high <= pegs.size
+  require every at in low..high { not (to < pegs[at] < from) }
+  claim westward(pegs[low..], from, to) == westward(pegs[high..], from, to)
+
+  if low < high { westward_skips(pegs, from, to, low + 1, high) }
+}
