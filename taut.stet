@@ -85,6 +85,11 @@ pub fn Board.are_equivalent(self, a: [Point], b: [Point]) -> Bool fails Refusal 
 // over a peg.
 pub fn Board.tighten(self, path: [Point]) -> TautPath fails Refusal {
   claim fails == @refuses(path)
+  claim if succeeds { result.record == @record(path) }
+  claim if succeeds { result.start == path.first() and result.end == path.last() }
+  claim if succeeds {
+    every contact in result.contacts { @pegs.has(contact.peg) }
+  }
 
   record = @record(path)
   start = path[0]
@@ -98,9 +103,18 @@ pub fn Board.tighten(self, path: [Point]) -> TautPath fails Refusal {
   }
 }
 
+pub proof fn equivalent_paths_tighten_alike(board: Board, a: [Point], b: [Point]) {
+  claim if board.tighten(a) returns first and board.tighten(b) returns second {
+    board.are_equivalent(a, b) == (first == second)
+  }
+}
+
 // Returns the start, each contact's peg and the end. These points don't say which side a peg is on,
 // so if there's a contact, they're refused as a path.
 pub fn TautPath.points(self) -> List<Point> {
+  claim result.size == @contacts.size + 2 and result.first() == @start and result.last() == @end
+  claim every at, contact in @contacts { result[at + 1] == contact.peg }
+
   [@start] + @contacts.map(contact => contact.peg) + [@end]
 }
 

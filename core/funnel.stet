@@ -23,9 +23,18 @@ pub type Funnel {
 
 pub fn Funnel.new(start: Point) -> Funnel { Funnel { start } }
 
+// Whether a point is one of the pegs that the path rests on, or still might.
+pub spec fn Funnel.has(self, point: Point) -> Bool {
+  @left.has(point) or @right.has(point) or any touch in @settled { touch.peg == point }
+}
+
 // Extends the path past a peg, which is on the given side of it. The peg has to be the next one in
 // the direction that the path is heading, or else the last one again, which turns the path around.
 pub fn Funnel.pass(edit self, peg: Point, side: Side) {
+  claim every point: Point {
+    if @has(point) { point == peg or (old self).has(point) }
+  }
+
   if peg != (@chain(side).last() else @apex()) {
     @pull_toward(peg, side)
     @chain(side).push_back(peg)
@@ -39,6 +48,8 @@ pub fn Funnel.pass(edit self, peg: Point, side: Side) {
 }
 
 pub fn Funnel.finish(take self, end: Point) -> List<Contact> {
+  claim every contact in result { (old self).has(contact.peg) }
+
   // The end is on neither side, so either chain can lead to it.
   @pull_toward(end, :left)
   @settle_chain(:left)
@@ -60,6 +71,10 @@ fn Funnel.chain(self, side: Side) -> edit Deque<Point> {
 // Makes this side's chain the pegs that the shortest path from the apex to the target touches. A
 // peg that's exactly in line counts as touched, or the result wouldn't say which side it's on.
 fn Funnel.pull_toward(edit self, target: Point, side: Side) {
+  claim every point: Point {
+    if @has(point) { (old self).has(point) }
+  }
+
   other_side = side.opposite()
   while @chain(side).last() is some(peg) {
     before = @chain(side).get(@chain(side).size - 2) else @apex()
@@ -75,6 +90,10 @@ fn Funnel.pull_toward(edit self, target: Point, side: Side) {
 }
 
 fn Funnel.settle_chain(edit self, side: Side) {
+  claim every point: Point {
+    if @has(point) { (old self).has(point) }
+  }
+
   while @chain(side).pop_front() is some(peg) { @settled.push(Touch { peg, side }) }
   @chain(side.opposite()).clear()
 }

@@ -10,6 +10,8 @@ pub spec fn hits_a_peg(pegs: [Point], path: [Point]) -> Bool {
 
 // Every crossing that a path makes, in order. The pegs have to be sorted.
 pub spec fn path_crossings(pegs: [Point], path: [Point]) -> [Crossing] {
+  claim every crossing in result { pegs.has(crossing.peg) }
+
   if path.size == 0 { return [] }
   last = path.size - 1
   path_crossings(pegs, path[..last]) + segment_crossings(pegs, path[max(last - 1, 0)], path[last])
@@ -20,6 +22,8 @@ spec fn segment_crossings(pegs: [Point], from: Point, to: Point) -> [Crossing] {
 }
 
 spec fn eastward(pegs: [Point], from: Point, to: Point) -> [Crossing] {
+  claim every crossing in result { pegs.has(crossing.peg) }
+
   peg = pegs.last() else return []
   earlier = eastward(pegs[..pegs.size - 1], from, to)
   is_crossed = from < peg < to and signed_area(from, to, peg) < 0
@@ -27,6 +31,8 @@ spec fn eastward(pegs: [Point], from: Point, to: Point) -> [Crossing] {
 }
 
 spec fn westward(pegs: [Point], from: Point, to: Point) -> [Crossing] {
+  claim every crossing in result { pegs.has(crossing.peg) }
+
   peg = pegs.first() else return []
   earlier = westward(pegs[1..], from, to)
   is_crossed = to < peg < from and signed_area(from, to, peg) > 0
@@ -43,6 +49,7 @@ spec fn undoes(a: Crossing, b: Crossing) -> Bool { a.peg == b.peg and a.directio
 
 spec fn canceled_onto(record: [Crossing], crossings: [Crossing]) -> [Crossing] {
   claim if is_reduced(record) { is_reduced(result) }
+  claim every crossing in result { record.has(crossing) or crossings.has(crossing) }
 
   last = crossings.last() else return record
   followed_by(canceled_onto(record, crossings[..crossings.size - 1]), last)

@@ -18,11 +18,18 @@ pub fn contacts(
   crossings: [Crossing],
   end: Point,
 ) -> List<Contact> {
+  proved require every crossing in crossings { pegs.points.has(crossing.peg) }
+  claim every contact in result { pegs.points.has(contact.peg) }
+
   var string = Funnel(start)
 
   // Gap i is between peg i - 1 and peg i.
   var gap = pegs.count_before(start)
   for crossing in crossings {
+    invariant every point: Point {
+      if string.has(point) { pegs.points.has(point) }
+    }
+
     west = pegs.count_before(crossing.peg)
     east = pegs.count_up_to(crossing.peg)
     match crossing.direction {
@@ -46,6 +53,9 @@ pub fn contacts(
 // Goes from one gap to another, south of all the pegs between them.
 fn pass_south(edit string: Funnel, pegs: SortedPegs, from: Size, to: Size) {
   require from <= pegs.points.size and to <= pegs.points.size
+  claim every point: Point {
+    if string.has(point) { pegs.points.has(point) or (old string).has(point) }
+  }
 
   if from <= to {
     for peg in pegs.points[from..to] { string.pass(peg, :left) }
