@@ -2,3 +2,86 @@
 
 A Stet package that pulls a path taut among pegs without letting it jump over any, and decides
 whether two paths pass the pegs in equivalent ways.
+
+Add it to a project with `stet add DIR local/taut`, where DIR is this folder.
+
+```stet
+import local/taut { Board, Point }
+
+fn main() {
+  board = Board([Point(3, 4)])
+  over = [Point(0, 0), Point(0, 9), Point(6, 9), Point(6, 0)]
+  under = [Point(0, 0), Point(3, -2), Point(6, 0)]
+
+  pulled = board.tighten(over)
+  Console.print("{pulled.points()}")  // [(0, 0), (3, 4), (6, 0)]
+  Console.print("{pulled.contacts[0].side}")  // right
+  Console.print("{pulled.length()}")  // 10
+  Console.print("{pulled.turns}")  // [0]
+  Console.print("{board.are_equivalent(over, under)}")  // false
+}
+```
+
+demo/main.stet is a longer example, with a loop and a refusal.
+
+## The calls
+A path is a list of points joined by straight segments. Any Int is a valid coordinate, with x
+growing to the east and y to the north. A peg that's given twice acts as one.
+
+| Call | What it returns |
+|-|-|
+| `Board(pegs)` | The pegs, ready for any number of paths |
+| `board.record(path)` | The reduced record, as a list of `Crossing { peg, direction }` |
+| `board.are_equivalent(a, b)` | Whether the paths have the same ends and the same reduced record |
+| `board.tighten(path)` | The shortest equivalent path, as a `TautPath` |
+| `taut.length(path)` | The length of any path |
+
+Each peg's ray runs north, and leans west by too little to reach any other point. A path crosses it
+`:clockwise` if it's heading east, and `:counterclockwise` if it's heading west.
+
+The board's calls fail with `:empty_path`, or with `:through_peg(Collision { peg, segment })` for the
+first peg that the path touches. Segments count from 0.
+
+| In a `TautPath` | What it is |
+|-|-|
+| `record` | The reduced record |
+| `start`, `end` | The input's ends |
+| `contacts` | A `Contact { peg, side, wraps }` for each time that it touches a peg, in order |
+| `points()` | The start, each contact's peg and the end |
+| `length()` | Its length |
+| `turns` | The full turns around each peg, in the order that the pegs were given |
+
+- `side` is the side that the peg is on, for someone who walks along the path. The path bends toward
+  that side. A peg that it grazes while running straight is a contact too.
+- `wraps` counts the complete loops around the peg at that contact, on top of the bend.
+- A turn count is the angle that the whole path sweeps as the peg sees it, without the fraction of a
+  turn. Clockwise is negative.
+- A taut path lies on its pegs, so its `points()` are refused as an input if it has any contact.
+- Everything is exact but a length, which is an F64 that's good to about 15 digits. Allow for that
+  when you compare the lengths of a path that had no slack to lose.
+
+A call takes time in proportion to how often the path passes north or south of a peg, times a
+logarithm. A slalom through a million pegs is tightened in about 0.2 s, and a scribble of 10,000 long
+segments among 10,000 pegs, whose record has 16 million crossings, in about 2 s.
+
+## What's proved
+These hold for every call that returns or is refused:
+- A path is refused exactly when it's empty or some part of it is on a peg.
+- The record is the path's crossings in order, with neighbors that undo each other canceled until
+  there are none.
+- `are_equivalent` is true exactly when the ends and the records match, and exactly when the two
+  paths tighten to equal results.
+- Tightening keeps both ends, and every point between them is a peg.
+- No integer overflows and no index is out of range, whatever the coordinates.
+
+## What's only tested
+These are tested on examples, and against a plain model on random scenes:
+- Matching records mean that one path can be moved onto the other. That's a standard theorem, and
+  the model checks it with rays that run another way.
+- The taut path jumps no peg, has no slack and is no longer than the input.
+- Its contacts are all the pegs that it touches, with the right sides and wraps.
+- Its length and its turns are right.
+
+Which peg and segment a refusal names is tested only on examples. Two assumptions of the tightening
+are checked as it runs, and would panic if they broke: that the path doubles back only at a peg, and
+that it never bends away from one.
