@@ -44,9 +44,6 @@ pub fn reduced_record(pegs: SortedPegs, path: [Point]) -> List<Crossing> fails R
   for at, to in path {
     invariant record == reduced(path_crossings(pegs.points, path[..at]))
     invariant from == path[max(at - 1, 0)]
-    invariant every i in 0..at {
-      every peg in pegs.points { not is_on_segment(peg, path[max(i - 1, 0)], path[i]) }
-    }
 
     if trace_segment(edit record, pegs, from, to) is some(peg) {
       fail :through_peg(Collision { peg, segment: max(at - 1, 0) })
