@@ -94,7 +94,12 @@ fn Funnel.settle_chain(edit self, side: Side) {
     if @has(point) { (old self).has(point) }
   }
 
-  while @chain(side).pop_front() is some(peg) { @settled.push(Touch { peg, side }) }
+  while @chain(side).pop_front() is some(peg) {
+    decreases @left.size + @right.size
+
+    @settled.push(Touch { peg, side })
+  }
+
   @chain(side.opposite()).clear()
 }
 
