@@ -72,7 +72,8 @@ These hold for every call that returns or is refused:
 - `are_equivalent` is true exactly when the ends and the records match, and exactly when the two
   paths tighten to equal results.
 - Tightening keeps both ends, and every point between them is a peg.
-- No integer overflows and no index is out of range, whatever the coordinates.
+
+It's also proved that no arithmetic on coordinates overflows, and that no index is out of range.
 
 ## What's only tested
 These are tested on examples, and against a plain model on random scenes:
