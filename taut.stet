@@ -15,9 +15,8 @@ import ./core/record as records
 import ./core/route
 import ./core/turns
 
-pub type Side = geometry.Side
-
 pub type Point = geometry.Point
+pub type Side = geometry.Side
 pub type Crossing = records.Crossing
 pub type Direction = records.Direction
 pub type Contact = funnel.Contact
