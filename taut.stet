@@ -52,10 +52,17 @@ pub spec fn Board.refuses(self, path: [Point]) -> Bool {
   path.size == 0 or records.hits_a_peg(@pegs, path)
 }
 
+// Whether this is the reason to refuse a path: that it's empty, or else the first peg that it
+// touches and the first segment that does.
+pub spec fn Board.refuses_with(self, path: [Point], refusal: Refusal) -> Bool {
+  records.is_refusal_for(@pegs, path, refusal)
+}
+
 // Returns the path's crossings of the rays that run north from the pegs, in order, without those
 // that undo each other.
 pub fn Board.record(self, path: [Point]) -> List<Crossing> fails Refusal {
   claim fails == @refuses(path)
+  claim if fails refusal { @refuses_with(path, refusal) }
   claim if succeeds {
     result == records.reduced(records.path_crossings(@sorted.points, path))
   }
@@ -69,6 +76,10 @@ pub fn Board.record(self, path: [Point]) -> List<Crossing> fails Refusal {
 // over a peg. That's false if their ends differ. If both are refused, this fails for `a`.
 pub fn Board.are_equivalent(self, a: [Point], b: [Point]) -> Bool fails Refusal {
   claim fails == (@refuses(a) or @refuses(b))
+  claim if fails refusal {
+    @refuses_with(if @refuses(a) { a } else { b }, refusal)
+  }
+
   claim if succeeds {
     if a.first() == b.first() and a.last() == b.last() {
       result == (@record(a) == @record(b))
@@ -84,6 +95,7 @@ pub fn Board.are_equivalent(self, a: [Point], b: [Point]) -> Bool fails Refusal 
 // over a peg.
 pub fn Board.tighten(self, path: [Point]) -> TautPath fails Refusal {
   claim fails == @refuses(path)
+  claim if fails refusal { @refuses_with(path, refusal) }
   claim if succeeds { result.record == @record(path) }
   claim if succeeds { result.start == path.first() and result.end == path.last() }
   claim if succeeds {

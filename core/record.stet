@@ -10,6 +10,7 @@ must only panic explicitly
 
 import ./geometry { Point, is_on_segment, signed_area }
 import ./pegs { SortedPegs }
+import ./slopes
 
 // The way that a path is going around a peg. It's clockwise if it crosses the ray heading east.
 pub table Direction | sign: Int {
@@ -35,6 +36,7 @@ pub Refusal is Shown {
 
 pub fn reduced_record(pegs: SortedPegs, path: [Point]) -> List<Crossing> fails Refusal {
   claim fails == (path.size == 0 or hits_a_peg(pegs.points, path))
+  claim if fails refusal { is_refusal_for(pegs.points, path, refusal) }
   claim if succeeds { result == reduced(path_crossings(pegs.points, path)) }
 
   var from = path.first() else fail :empty_path
@@ -64,7 +66,9 @@ pub fn reduced_record(pegs: SortedPegs, path: [Point]) -> List<Crossing> fails R
 // returns that peg.
 fn trace_segment(edit record: List<Crossing>, pegs: SortedPegs, from: Point, to: Point) -> Point? {
   claim if result is some(hit) {
-    pegs.points.has(hit) and is_on_segment(hit, from, to)
+    pegs.points.has(hit)
+      and is_on_segment(hit, from, to)
+      and every peg in pegs.points { peg == hit or not is_on_segment(peg, from, hit) }
   } else {
     every peg in pegs.points { not is_on_segment(peg, from, to) }
   }
@@ -78,6 +82,16 @@ fn trace_segment(edit record: List<Crossing>, pegs: SortedPegs, from: Point, to:
       == (signed_area(from, to, peg) == 0 and (from <= peg <= to or to <= peg <= from))
   } by {
     geometry.segments_follow_the_order(peg, from, to)
+  }
+
+  prove every hit in pegs.points {
+    every peg in pegs.points {
+      if is_on_segment(hit, from, to) and is_on_segment(peg, from, hit) {
+        is_on_segment(peg, from, to) and (from <= peg <= hit or hit <= peg <= from)
+      }
+    }
+  } by {
+    slopes.part_of_a_segment(peg, from, hit, to)
   }
 
   if from <= to {

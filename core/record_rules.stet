@@ -1,4 +1,5 @@
-// What a reduced record is, said slowly and plainly for the claims, and the lemmas that they need.
+// What a refusal and a reduced record are, said slowly and plainly for the claims, and the lemmas
+// that they need.
 
 part of record
 
@@ -6,6 +7,24 @@ pub spec fn hits_a_peg(pegs: [Point], path: [Point]) -> Bool {
   any at in 0..path.size {
     any peg in pegs { is_on_segment(peg, path[max(at - 1, 0)], path[at]) }
   }
+}
+
+// Whether this is the reason to give for refusing a path.
+pub spec fn is_refusal_for(pegs: [Point], path: [Point], refusal: Refusal) -> Bool {
+  match refusal {
+    :empty_path => path.size == 0
+    :through_peg(hit) => is_first_collision(pegs, path, hit)
+  }
+}
+
+// The segment runs into the peg, and the path touches no peg before it gets there.
+spec fn is_first_collision(pegs: [Point], path: [Point], hit: Collision) -> Bool {
+  from = path.get(hit.segment) else return false
+  to = path.get(hit.segment + 1) else from
+  pegs.has(hit.peg)
+    and is_on_segment(hit.peg, from, to)
+    and (hit.segment == 0 or not hits_a_peg(pegs, path[..=hit.segment]))
+    and every peg in pegs { peg == hit.peg or not is_on_segment(peg, from, hit.peg) }
 }
 
 // Every crossing that a path makes, in order. The pegs have to be sorted.

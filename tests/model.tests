@@ -1,7 +1,7 @@
 // Slow, plain answers to compare the package with. They call none of its code, and only work for
 // coordinates that are far from overflowing.
 import math { tau }
-import taut { Point }
+import taut { Collision, Point }
 
 pub fn area(a: Point, b: Point, c: Point) -> Int {
   (b.x - a.x) * (c.y - a.y) - (b.y - a.y) * (c.x - a.x)
@@ -22,6 +22,16 @@ pub fn hits_a_peg(pegs: [Point], path: [Point]) -> Bool {
   }
 
   false
+}
+
+// Of the pegs on the first segment that has any, this finds the nearest to its start.
+pub fn first_collision(pegs: [Point], path: [Point]) -> Collision? {
+  for segment, from in path {
+    touched = pegs.filter(peg => is_on_segment(peg, from, path.get(segment + 1) else from))
+    if touched.min_by(peg => dot(from, peg, peg)) is some(peg) { return Collision { peg, segment } }
+  }
+
+  none
 }
 
 // A reduced record for other rays than the package's. These run east at a slope of 1 in 1009, so on

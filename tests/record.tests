@@ -1,5 +1,8 @@
+import random
 import taut { Board, Collision, Point, Refusal }
 import ./helpers { clockwise, counterclockwise, points }
+import ./model
+import ./scenes
 
 fn two_posts() -> Board { Board(points([(4, 0), (0, 0)])) }
 
@@ -39,6 +42,23 @@ test "a refusal names the first peg that the path runs into" {
     peg: Point { x: 4, y: 0 },
     segment: 1,
   })
+}
+
+test "every call names the collision that the model finds first" (seed: u64) {
+  var rng = random.new(~seed)
+  for scene in scenes.batch(seed) {
+    board = Board(scene.pegs)
+    careless = scenes.scatter(edit rng, scene.reach, 1 + rng.below(4))
+    path = scene.path.first_items(rng.below(4)) + careless
+    if model.first_collision(scene.pegs, path) is some(hit) {
+      expect board.record(path) fails :through_peg(hit)
+      expect board.tighten(path) fails :through_peg(hit)
+      expect board.are_equivalent(scene.path, path) fails :through_peg(hit)
+      expect board.are_equivalent(path, path.reversed()) fails :through_peg(hit)
+    } else {
+      expect board.tighten(path) succeeds
+    }
+  }
 }
 
 test "a path can't start, end, turn or stand on a peg" {
