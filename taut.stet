@@ -102,9 +102,19 @@ pub fn Board.tighten(self, path: [Point]) -> TautPath fails Refusal {
     every contact in result.contacts { @pegs.has(contact.peg) }
   }
 
+  claim if succeeds {
+    result.turns == @pegs.map(peg => turns.made_around(peg, path))
+  }
+
   record = @record(path)
   start = path[0]
   end = path[path.size - 1]
+  prove every peg in @pegs {
+    turns.made_around(peg, path) == turns.counted(peg, start, record, end)
+  } by {
+    turns.record_gives_turns(@sorted, peg, path)
+  }
+
   TautPath {
     start,
     contacts: route.contacts(@sorted, start, record, end),

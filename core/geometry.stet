@@ -28,6 +28,11 @@ pub spec fn signed_area(a: Point, b: Point, c: Point) -> Int {
   (b.x - a.x) * (c.y - a.y) - (b.y - a.y) * (c.x - a.x)
 }
 
+// Positive if the point is on this side of the line through `from` and `to`, and 0 if it's in line.
+pub spec fn lean(side: Side, from: Point, to: Point, point: Point) -> Int {
+  if side == :left { signed_area(from, to, point) } else { -signed_area(from, to, point) }
+}
+
 // The segment includes both of its ends, which may be the same point.
 pub spec fn is_on_segment(point: Point, a: Point, b: Point) -> Bool {
   signed_area(a, b, point) == 0

@@ -36,7 +36,7 @@ pub spec fn path_crossings(pegs: [Point], path: [Point]) -> [Crossing] {
   path_crossings(pegs, path[..last]) + segment_crossings(pegs, path[max(last - 1, 0)], path[last])
 }
 
-spec fn segment_crossings(pegs: [Point], from: Point, to: Point) -> [Crossing] {
+pub spec fn segment_crossings(pegs: [Point], from: Point, to: Point) -> [Crossing] {
   if from <= to { eastward(pegs, from, to) } else { westward(pegs, from, to) }
 }
 

@@ -1,20 +1,30 @@
 // Counts a path's full turns around each peg, from its record and its ends.
 
+part turn_rules
+
 must only panic explicitly
 
-import ./geometry { Point }
+import ./geometry { Point, Side, is_on_segment, lean, signed_area }
+import ./pegs { SortedPegs }
 import ./record { Crossing }
+import ./slopes
 
 // Returns a count for each peg, which is negative if the turns are clockwise.
 pub fn around_each(pegs: [Point], start: Point, crossings: [Crossing], end: Point) -> List<Int> {
+  claim result.size == pegs.size
+  claim every at, peg in pegs { result[at] == counted(peg, start, crossings, end) }
+
   net = net_crossings(crossings)
   pegs.map(peg => full_turns(peg, start, net.get(peg) else 0, end))
 }
 
 fn net_crossings(crossings: [Crossing]) -> Map<Point, Int> {
+  claim every peg: Point { (result.get(peg) else 0) == net_count(peg, crossings) }
+
   var net = Map<Point, Int>()
   for at, crossing in crossings {
     invariant every _, count in net { -at <= count <= at }
+    invariant every peg: Point { (net.get(peg) else 0) == net_count(peg, crossings[..at]) }
 
     net.get_or_insert(crossing.peg, 0) += crossing.direction.sign
   }
