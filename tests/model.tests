@@ -1,5 +1,6 @@
-// Slow, plain answers to compare the package with. They call none of its code, and only work for
-// coordinates that are far from overflowing.
+// Slow, plain answers to compare the package with. They call none of its code. Apart from
+// `exact_length`, they only work for coordinates that are far from overflowing.
+import big { Integer, Nat }
 import math { tau }
 import taut { Collision, Point }
 
@@ -72,6 +73,20 @@ pub fn length(path: [Point]) -> F64 {
   for at in 1..path.size { total += F64(dot(path[at - 1], path[at], path[at])).sqrt() }
   total
 }
+
+// Works in big integers, to 128 binary places, and only makes a float of the total.
+pub fn exact_length(path: [Point]) -> F64 {
+  places = 128
+  var total = Nat.zero()
+  for at in 1..path.size {
+    square = squared_gap(path[at - 1].x, path[at].x).add(squared_gap(path[at - 1].y, path[at].y))
+    total = total.add(square.shl(2 * places).sqrt())
+  }
+
+  (total.to_integer().to_float() else panic("a length fits in a float")) / 2.0.powi(places)
+}
+
+fn squared_gap(a: Int, b: Int) -> Nat { Integer.from_int(a).sub_int(b).magnitude.pow(2) }
 
 // Adds up the angle that each segment spans, as the peg sees it.
 pub fn full_turns(peg: Point, path: [Point]) -> Int {

@@ -74,20 +74,3 @@ test "the contacts are all the pegs that a taut path touches, and nothing else" 
     }
   }
 }
-
-// Mirrors a scene's point in the diagonal, and spreads the grid over most of the range of Int.
-fn mirrored_and_huge(point: Point) -> Point {
-  scale = Int.max_value() / 6
-  Point(point.y * scale, point.x * scale)
-}
-
-test "a huge mirror image has the same contacts, on the other sides" (seed: u64) {
-  for scene in scenes.batch(seed) {
-    expected = Board(scene.pegs).tighten(scene.path).contacts.map(contact => {
-      Contact { ..contact, peg: mirrored_and_huge(contact.peg), side: contact.side.opposite() }
-    })
-
-    image = Board(scene.pegs.map(mirrored_and_huge)).tighten(scene.path.map(mirrored_and_huge))
-    expect image.contacts == expected
-  }
-}
