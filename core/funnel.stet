@@ -3,6 +3,7 @@
 must only panic explicitly
 
 import ./geometry { Point, Side }
+import ./walk { Walk }
 
 // A place where the taut path touches a peg. The path bends toward `side`, which is the side that
 // the peg is on, or else runs straight on. `wraps` counts the complete loops that it makes around
@@ -19,9 +20,10 @@ pub type Funnel {
   settled: List<Touch> = [],
   left: Deque<Point> = Deque(),
   right: Deque<Point> = Deque(),
+  pub readonly walk: ProofOnly<Walk>,
 }
 
-pub fn Funnel.new(start: Point) -> Funnel { Funnel { start } }
+pub fn Funnel.new(start: Point, walk: ProofOnly<Walk>) -> Funnel { Funnel { start, walk } }
 
 // Whether a point is one of the pegs that the path rests on, or still might.
 pub spec fn Funnel.has(self, point: Point) -> Bool {
@@ -31,6 +33,8 @@ pub spec fn Funnel.has(self, point: Point) -> Bool {
 // Extends the path past a peg, which is on the given side of it. The peg has to be the next one in
 // the direction that the path is heading, or else the last one again, which turns the path around.
 pub fn Funnel.pass(edit self, peg: Point, side: Side) {
+  proved require @walk.can_pass(peg, side)
+  claim @walk == (old @walk).past(peg, side)
   claim every point: Point {
     if @has(point) { point == peg or (old self).has(point) }
   }
@@ -38,10 +42,15 @@ pub fn Funnel.pass(edit self, peg: Point, side: Side) {
   if peg != (@chain(side).last() else @apex()) {
     @pull_toward(peg, side)
     @chain(side).push_back(peg)
-    return
+  } else {
+    @double_back(side)
   }
 
-  // Nothing can lift a path off a peg that it doubles back around.
+  @walk = proof_only(@walk.past(peg, side))
+}
+
+// Nothing can lift a path off a peg that it doubles back around.
+fn Funnel.double_back(edit self, side: Side) {
   @settle_chain(side)
   edit touch = @settled.last() else panic("a path doesn't start on a peg")
   touch.reversals += 1

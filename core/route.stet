@@ -10,6 +10,7 @@ import ./funnel { Contact, Funnel }
 import ./geometry { Point }
 import ./pegs { SortedPegs }
 import ./record { Crossing }
+import ./walk { Walk }
 
 // The record has to be the reduced record of a path from `start` to `end` among these pegs.
 pub fn contacts(
@@ -19,13 +20,23 @@ pub fn contacts(
   end: Point,
 ) -> List<Contact> {
   proved require every crossing in crossings { pegs.points.has(crossing.peg) }
+  proved require record.is_reduced(crossings)
+  proved require not pegs.points.has(start) and not pegs.points.has(end)
   claim every contact in result { pegs.points.has(contact.peg) }
 
-  var string = Funnel(start)
+  var string = Funnel(start, proof_only(Walk.toward(pegs, start, crossings.first()?.peg else end)))
 
   // Gap i is between peg i - 1 and peg i.
   var gap = pegs.count_before(start)
-  for crossing in crossings {
+  for at, crossing in crossings {
+    invariant string.walk.pegs == pegs and string.walk.is_in_gap(gap)
+    invariant string.walk.crossings == crossings[..at]
+    invariant if at == 0 {
+      string.walk == Walk.toward(pegs, start, crossings.first()?.peg else end)
+    } else {
+      string.walk.front == crossings[at - 1].peg and string.walk.run.has(crossings[at - 1])
+    }
+
     invariant every point: Point {
       if string.has(point) { pegs.points.has(point) }
     }
@@ -47,19 +58,44 @@ pub fn contacts(
   }
 
   pass_south(edit string, pegs, gap, pegs.count_before(end))
+  prove string.walk.crossings == crossings
+  prove string.walk.reaches(end) or string.walk.front == end
   string.finish(end)
 }
 
 // Goes from one gap to another, south of all the pegs between them.
 fn pass_south(edit string: Funnel, pegs: SortedPegs, from: Size, to: Size) {
   require from <= pegs.points.size and to <= pegs.points.size
+  proved require string.walk.pegs == pegs and string.walk.is_in_gap(from)
+  proved require from == to
+    or string.walk.is_eastward == (from < to)
+    or string.walk.has_just_crossed()
+  claim went_south(old string.walk, string.walk, from, to)
   claim every point: Point {
     if string.has(point) { pegs.points.has(point) or (old string).has(point) }
   }
 
   if from <= to {
-    for peg in pegs.points[from..to] { string.pass(peg, :left) }
+    for at in from..to {
+      invariant went_south(old string.walk, string.walk, from, at)
+
+      string.pass(pegs.points[at], :left)
+    }
   } else {
-    for peg in reverse pegs.points[to..from] { string.pass(peg, :right) }
+    for at in reverse to..from {
+      invariant went_south(old string.walk, string.walk, from, at)
+
+      string.pass(pegs.points[at], :right)
+    }
   }
+}
+
+spec fn went_south(before: Walk, after: Walk, from: Int, to: Int) -> Bool {
+  if from == to { return after == before }
+  after.pegs == before.pegs
+    and after.crossings == before.crossings
+    and after.is_in_gap(to)
+    and after.is_eastward == (from < to)
+    and after.pegs.points.has(after.front)
+    and not after.has_just_crossed()
 }
