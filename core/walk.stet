@@ -56,6 +56,10 @@ pub spec fn Walk.side_of(self, peg: Point) -> Side {
   if @run.has(Crossing { peg, direction: direction_around(side) }) { side } else { side.opposite() }
 }
 
+pub spec fn Walk.has_passed(self, peg: Point, side: Side) -> Bool {
+  @pegs.points.has(peg) and not @precedes(@front, peg) and @side_of(peg) == side
+}
+
 // A walk can pass the next peg, or go on around the last one. It can't go back the way it came.
 pub spec fn Walk.can_pass(self, peg: Point, side: Side) -> Bool {
   @pegs.points.has(peg) and if peg == @front { side == @side_of(peg) } else { @reaches(peg) }
@@ -64,6 +68,9 @@ pub spec fn Walk.can_pass(self, peg: Point, side: Side) -> Bool {
 pub spec fn Walk.past(self, peg: Point, side: Side) -> Walk {
   require @can_pass(peg, side)
   claim result.side_of(peg) == side
+  claim every earlier: Point {
+    if peg != @front and earlier != peg { result.side_of(earlier) == @side_of(earlier) }
+  }
 
   turns_around = peg == @front
   is_eastward = @is_eastward != turns_around
