@@ -20,9 +20,7 @@ pub spec type Walk {
       and crossing.direction == direction_around(north_side(@is_eastward))
       and not in_order(@is_eastward, @front, crossing.peg)
   }
-  claim every j in 0..@run.size {
-    every i in 0..j { in_order(@is_eastward, @run[i].peg, @run[j].peg) }
-  }
+  claim are_in_order(@is_eastward, @run)
 
 // The side that a peg is on, for a path that passes north of it and so crosses its ray.
 pub spec fn north_side(is_eastward: Bool) -> Side {
@@ -33,8 +31,14 @@ pub spec fn direction_around(side: Side) -> Direction {
   if side == :right { :clockwise } else { :counterclockwise }
 }
 
-spec fn in_order(is_eastward: Bool, a: Point, b: Point) -> Bool {
+pub spec fn in_order(is_eastward: Bool, a: Point, b: Point) -> Bool {
   if is_eastward { a < b } else { b < a }
+}
+
+pub spec fn are_in_order(is_eastward: Bool, crossings: [Crossing]) -> Bool {
+  every j in 0..crossings.size {
+    every i in 0..j { in_order(is_eastward, crossings[i].peg, crossings[j].peg) }
+  }
 }
 
 pub spec fn Walk.toward(pegs: SortedPegs, start: Point, goal: Point) -> Walk {
@@ -58,6 +62,13 @@ pub spec fn Walk.side_of(self, peg: Point) -> Side {
 
 pub spec fn Walk.has_passed(self, peg: Point, side: Side) -> Bool {
   @pegs.points.has(peg) and not @precedes(@front, peg) and @side_of(peg) == side
+}
+
+// The crossings that the walk has made since it passed a point.
+pub spec fn Walk.run_beyond(self, point: Point) -> [Crossing] {
+  claim are_in_order(@is_eastward, result)
+
+  @run.filter(crossing => @precedes(point, crossing.peg))
 }
 
 // A walk can pass the next peg, or go on around the last one. It can't go back the way it came.
