@@ -11,7 +11,7 @@ import ./walk { Walk }
 pub data Contact { peg: Point, side: Side, wraps: Size }
 
 // `reversals` counts how often the path turns between eastward and westward at this peg.
-type Touch { peg: Point, side: Side, reversals: Size = 0 }
+pub data Touch { peg: Point, side: Side, reversals: Size = 0 }
 
 // The last settled point is the apex. Each chain is the shortest path from there to the latest peg
 // that was passed on its side, and later pegs may still lift the path off it.

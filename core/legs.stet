@@ -2,13 +2,21 @@
 // makes the same crossings as that stretch of the walk.
 
 import ./chains { keeps }
-import ./geometry { Point, is_on_segment, lean }
+import ./geometry { Point, Side, is_on_segment, lean }
 import ./record { Crossing, segment_crossings }
 import ./walk { Walk, crossings_of_pass, direction_around, in_order, north_side }
 
 // A leg goes somewhere, and touches no peg between its ends.
 pub spec fn is_leg(pegs: [Point], from: Point, to: Point) -> Bool {
   from != to and every peg in pegs { peg == from or peg == to or not is_on_segment(peg, from, to) }
+}
+
+// The crossings of a path that goes around a peg, and passes its ray this many times.
+pub spec fn circling(peg: Point, side: Side, count: Int) -> [Crossing] {
+  claim result.size == max(count, 0)
+
+  if count <= 0 { return [] }
+  circling(peg, side, count - 1) + [Crossing { peg, direction: direction_around(side) }]
 }
 
 pub proof fn straightening(walk: Walk, from: Point, to: Point) {
