@@ -1,8 +1,13 @@
 // The funnel algorithm, which finds the shortest path that passes a series of pegs on given sides.
 
+part funnel_rules
+
 must only panic explicitly
 
-import ./geometry { Point, Side }
+import ./chains { clears, is_complete, tip }
+import ./geometry { Point, Side, lean }
+import ./slopes
+import ./trail as trails { Trail }
 import ./walk { Walk }
 
 // A place where the taut path touches a peg. The path bends toward `side`, which is the side that
@@ -16,14 +21,20 @@ pub data Touch { peg: Point, side: Side, reversals: Size = 0 }
 // The last settled point is the apex. Each chain is the shortest path from there to the latest peg
 // that was passed on its side, and later pegs may still lift the path off it.
 pub type Funnel {
-  start: Point,
+  pub readonly start: Point,
   settled: List<Touch> = [],
   left: Deque<Point> = Deque(),
   right: Deque<Point> = Deque(),
   pub readonly walk: ProofOnly<Walk>,
 }
 
-pub fn Funnel.new(start: Point, walk: ProofOnly<Walk>) -> Funnel { Funnel { start, walk } }
+pub fn Funnel.new(start: Point, walk: ProofOnly<Walk>) -> Funnel {
+  proved require walk.front == start and walk.crossings == [] and walk.run == []
+  proved require not walk.pegs.points.has(start)
+  claim result.is_sound() and result.start == start and result.walk == walk
+
+  Funnel { start, walk }
+}
 
 // Whether a point is one of the pegs that the path rests on, or still might.
 pub spec fn Funnel.has(self, point: Point) -> Bool {
@@ -33,31 +44,50 @@ pub spec fn Funnel.has(self, point: Point) -> Bool {
 // Extends the path past a peg, which is on the given side of it. The peg has to be the next one in
 // the direction that the path is heading, or else the last one again, which turns the path around.
 pub fn Funnel.pass(edit self, peg: Point, side: Side) {
-  proved require @walk.can_pass(peg, side)
-  claim @walk == (old @walk).past(peg, side)
+  proved require @is_sound() and @walk.can_pass(peg, side)
+  claim @is_sound() and @start == old @start and @walk == (old @walk).past(peg, side)
   claim every point: Point {
     if @has(point) { point == peg or (old self).has(point) }
   }
 
   if peg != (@chain(side).last() else @apex()) {
-    @pull_toward(peg, side)
-    @chain(side).push_back(peg)
+    @advance(peg, side)
   } else {
-    @double_back(side)
+    @double_back(peg, side)
   }
+}
 
+fn Funnel.advance(edit self, peg: Point, side: Side) {
+  proved require @is_sound() and @walk.can_pass(peg, side) and peg != @walk.front
+  claim @is_sound() and @start == old @start and @walk == (old @walk).past(peg, side)
+
+  @pull_toward(peg, side)
+  proof passing_the_target(@pull(peg, side))
+  @chain(side).push_back(peg)
   @walk = proof_only(@walk.past(peg, side))
 }
 
 // Nothing can lift a path off a peg that it doubles back around.
-fn Funnel.double_back(edit self, side: Side) {
+fn Funnel.double_back(edit self, peg: Point, side: Side) {
+  proved require @is_sound() and @walk.can_pass(peg, side) and peg == @walk.front
+  claim @is_sound() and @start == old @start and @walk == (old @walk).past(peg, side)
+
+  proof trails.settling_all(@trail(), @walk, side, @pegs_on(side), [])
   @settle_chain(side)
+  spec arrived = @trail()
   edit touch = @settled.last() else panic("a path doesn't start on a peg")
   touch.reversals += 1
+  proof trails.reversing(arrived, @trail(), @walk, side)
+  @walk = proof_only(@walk.past(peg, side))
 }
 
 pub fn Funnel.finish(take self, end: Point) -> List<Contact> {
+  proved require @is_sound() and not @walk.pegs.points.has(end)
+  proved require @walk.reaches(end) or @walk.front == end
   claim every contact in result { (old self).has(contact.peg) }
+
+  // A loop that has passed no peg has no heading, and nothing to pull against.
+  if end == @apex() { return [] }
 
   // The end is on neither side, so either chain can lead to it.
   @pull_toward(end, :left)
@@ -80,12 +110,17 @@ fn Funnel.chain(self, side: Side) -> edit Deque<Point> {
 // Makes this side's chain the pegs that the shortest path from the apex to the target touches. A
 // peg that's exactly in line counts as touched, or the result wouldn't say which side it's on.
 fn Funnel.pull_toward(edit self, target: Point, side: Side) {
+  proved require @is_sound() and @walk.reaches(target)
+  claim @pull(target, side).is_done() and @start == old @start and @walk == old @walk
   claim every point: Point {
     if @has(point) { (old self).has(point) }
   }
 
   other_side = side.opposite()
   while @chain(side).last() is some(peg) {
+    invariant @pull(target, side).is_under_way()
+
+    proof lifting_off(@pull(target, side))
     before = @chain(side).get(@chain(side).size - 2) else @apex()
     if target.side_of(before, peg) != other_side { return }
     @chain(side).pop_back()
@@ -93,17 +128,25 @@ fn Funnel.pull_toward(edit self, target: Point, side: Side) {
 
   // The path has come off every peg on this side, so it may now catch on those across from it.
   while @chain(other_side).first() is some(peg) and target.side_of(@apex(), peg) != side {
+    invariant @pull(target, side).is_under_way() and @pegs_on(side).size == 0
+
+    proof catching_on(@pull(target, side))
     @settled.push(Touch { peg, side: other_side })
     @chain(other_side).pop_front()
   }
+
+  proof coming_free(@pull(target, side))
 }
 
 fn Funnel.settle_chain(edit self, side: Side) {
+  spec whole = (old self).trail().along(side, (old self).pegs_on(side))
+  claim @trail() == whole and @left.size == 0 and @right.size == 0 and @walk == old @walk
   claim every point: Point {
     if @has(point) { (old self).has(point) }
   }
 
   while @chain(side).pop_front() is some(peg) {
+    invariant @trail().along(side, @pegs_on(side)) == whole
     decreases @left.size + @right.size
 
     @settled.push(Touch { peg, side })

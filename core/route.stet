@@ -29,6 +29,7 @@ pub fn contacts(
   // Gap i is between peg i - 1 and peg i.
   var gap = pegs.count_before(start)
   for at, crossing in crossings {
+    invariant string.is_sound() and string.start == start
     invariant string.walk.pegs == pegs and string.walk.is_in_gap(gap)
     invariant string.walk.crossings == crossings[..at]
     invariant if at == 0 {
@@ -66,36 +67,37 @@ pub fn contacts(
 // Goes from one gap to another, south of all the pegs between them.
 fn pass_south(edit string: Funnel, pegs: SortedPegs, from: Size, to: Size) {
   require from <= pegs.points.size and to <= pegs.points.size
-  proved require string.walk.pegs == pegs and string.walk.is_in_gap(from)
+  proved require string.is_sound() and string.walk.pegs == pegs and string.walk.is_in_gap(from)
   proved require from == to
     or string.walk.is_eastward == (from < to)
     or string.walk.has_just_crossed()
-  claim went_south(old string.walk, string.walk, from, to)
+  claim went_south(old string, string, from, to)
   claim every point: Point {
     if string.has(point) { pegs.points.has(point) or (old string).has(point) }
   }
 
   if from <= to {
     for at in from..to {
-      invariant went_south(old string.walk, string.walk, from, at)
+      invariant went_south(old string, string, from, at)
 
       string.pass(pegs.points[at], :left)
     }
   } else {
     for at in reverse to..from {
-      invariant went_south(old string.walk, string.walk, from, at)
+      invariant went_south(old string, string, from, at)
 
       string.pass(pegs.points[at], :right)
     }
   }
 }
 
-spec fn went_south(before: Walk, after: Walk, from: Int, to: Int) -> Bool {
-  if from == to { return after == before }
-  after.pegs == before.pegs
-    and after.crossings == before.crossings
-    and after.is_in_gap(to)
-    and after.is_eastward == (from < to)
-    and after.pegs.points.has(after.front)
-    and not after.has_just_crossed()
+spec fn went_south(before: Funnel, after: Funnel, from: Int, to: Int) -> Bool {
+  if not after.is_sound() or after.start != before.start { return false }
+  if from == to { return after.walk == before.walk }
+  after.walk.pegs == before.walk.pegs
+    and after.walk.crossings == before.walk.crossings
+    and after.walk.is_in_gap(to)
+    and after.walk.is_eastward == (from < to)
+    and after.walk.pegs.points.has(after.walk.front)
+    and not after.walk.has_just_crossed()
 }
