@@ -6,12 +6,13 @@
 
 pub module
 
-must only panic explicitly
+must not panic
 
 import ./core/funnel
 import ./core/geometry
 import ./core/pegs { SortedPegs }
 import ./core/record as records
+import ./core/rope
 import ./core/route
 import ./core/turns
 
@@ -61,6 +62,7 @@ pub spec fn Board.refuses_with(self, path: [Point], refusal: Refusal) -> Bool {
 // Returns the path's crossings of the rays that run north from the pegs, in order, without those
 // that undo each other.
 pub fn Board.record(self, path: [Point]) -> List<Crossing> fails Refusal {
+  claim terminates
   claim fails == @refuses(path)
   claim if fails refusal { @refuses_with(path, refusal) }
   claim if succeeds {
@@ -75,6 +77,7 @@ pub fn Board.record(self, path: [Point]) -> List<Crossing> fails Refusal {
 // Returns whether one path can be moved onto the other, with its ends held still, without passing
 // over a peg. That's false if their ends differ. If both are refused, this fails for `a`.
 pub fn Board.are_equivalent(self, a: [Point], b: [Point]) -> Bool fails Refusal {
+  claim terminates
   claim fails == (@refuses(a) or @refuses(b))
   claim if fails refusal {
     @refuses_with(if @refuses(a) { a } else { b }, refusal)
@@ -94,6 +97,7 @@ pub fn Board.are_equivalent(self, a: [Point], b: [Point]) -> Bool fails Refusal 
 // Returns the shortest path that this one can shrink to, with its ends held still, without passing
 // over a peg.
 pub fn Board.tighten(self, path: [Point]) -> TautPath fails Refusal {
+  claim terminates
   claim fails == @refuses(path)
   claim if fails refusal { @refuses_with(path, refusal) }
   claim if succeeds { result.record == @record(path) }
@@ -102,6 +106,14 @@ pub fn Board.tighten(self, path: [Point]) -> TautPath fails Refusal {
     every contact in result.contacts { @pegs.has(contact.peg) }
   }
 
+  // It jumps no peg, and has no slack: a rope that's held by the contacts makes just the crossings
+  // in the record, and touches no other peg.
+  claim if succeeds {
+    rope.crossings(@sorted.points, result.start, result.contacts, result.end) == result.record
+      and rope.touches_just(@pegs, result.start, result.contacts, result.end)
+  }
+
+  // There's a count for each peg that was given, of the full turns that the input makes around it.
   claim if succeeds {
     result.turns == @pegs.map(peg => turns.made_around(peg, path))
   }
@@ -115,13 +127,9 @@ pub fn Board.tighten(self, path: [Point]) -> TautPath fails Refusal {
     turns.record_gives_turns(@sorted, peg, path)
   }
 
-  TautPath {
-    start,
-    contacts: route.contacts(@sorted, start, record, end),
-    end,
-    record,
-    turns: turns.around_each(@pegs, start, record, end),
-  }
+  contacts = route.contacts(@sorted, start, record, end)
+  proof rope.ignores_order_of_pegs(@sorted.points, @pegs, start, contacts, end)
+  TautPath { start, contacts, end, record, turns: turns.around_each(@pegs, start, record, end) }
 }
 
 pub proof fn equivalent_paths_tighten_alike(board: Board, a: [Point], b: [Point]) {

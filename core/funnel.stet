@@ -2,10 +2,11 @@
 
 part funnel_rules
 
-must only panic explicitly
+must not panic
 
 import ./chains { clears, is_complete, tip }
 import ./geometry { Point, Side, lean }
+import ./rope
 import ./slopes
 import ./trail as trails { Trail }
 import ./walk { Walk }
@@ -36,19 +37,11 @@ pub fn Funnel.new(start: Point, walk: ProofOnly<Walk>) -> Funnel {
   Funnel { start, walk }
 }
 
-// Whether a point is one of the pegs that the path rests on, or still might.
-pub spec fn Funnel.has(self, point: Point) -> Bool {
-  @left.has(point) or @right.has(point) or any touch in @settled { touch.peg == point }
-}
-
 // Extends the path past a peg, which is on the given side of it. The peg has to be the next one in
 // the direction that the path is heading, or else the last one again, which turns the path around.
 pub fn Funnel.pass(edit self, peg: Point, side: Side) {
-  proved require @is_sound() and @walk.can_pass(peg, side)
+  proved require @is_sound() and @walk.can_pass(peg, side) and @walk.fits_in_a_list()
   claim @is_sound() and @start == old @start and @walk == (old @walk).past(peg, side)
-  claim every point: Point {
-    if @has(point) { point == peg or (old self).has(point) }
-  }
 
   if peg != (@chain(side).last() else @apex()) {
     @advance(peg, side)
@@ -70,12 +63,13 @@ fn Funnel.advance(edit self, peg: Point, side: Side) {
 // Nothing can lift a path off a peg that it doubles back around.
 fn Funnel.double_back(edit self, peg: Point, side: Side) {
   proved require @is_sound() and @walk.can_pass(peg, side) and peg == @walk.front
+  proved require @walk.fits_in_a_list()
   claim @is_sound() and @start == old @start and @walk == (old @walk).past(peg, side)
 
   proof trails.settling_all(@trail(), @walk, side, @pegs_on(side), [])
   @settle_chain(side)
   spec arrived = @trail()
-  edit touch = @settled.last() else panic("a path doesn't start on a peg")
+  edit touch = @settled.last() else never  // A path doesn't start on a peg.
   touch.reversals += 1
   proof trails.reversing(arrived, @trail(), @walk, side)
   @walk = proof_only(@walk.past(peg, side))
@@ -84,14 +78,31 @@ fn Funnel.double_back(edit self, peg: Point, side: Side) {
 pub fn Funnel.finish(take self, end: Point) -> List<Contact> {
   proved require @is_sound() and not @walk.pegs.points.has(end)
   proved require @walk.reaches(end) or @walk.front == end
-  claim every contact in result { (old self).has(contact.peg) }
+  spec pegs = (old @walk).pegs.points
+  claim rope.touches_just(pegs, old @start, result, end)
+  claim rope.crossings(pegs, old @start, result, end) == (old @walk).crossings
 
   // A loop that has passed no peg has no heading, and nothing to pull against.
   if end == @apex() { return [] }
 
   // The end is on neither side, so either chain can lead to it.
   @pull_toward(end, :left)
+  proof chains.extending(@walk, :left, @trail().apex(), @pegs_on(:left), end)
+  proof trails.settling_all(@trail(), @walk, :left, @pegs_on(:left), [end])
   @settle_chain(:left)
+  proof trails.ending(@trail(), @walk, end)
+
+  contacts = @contacts(end)
+  proof rope.follows_the_trail(pegs, @trail(), contacts, end)
+  contacts
+}
+
+fn Funnel.contacts(self, end: Point) -> List<Contact> {
+  proved require @trail().is_taut(@walk.pegs.points) and @trail().may_head_for(end)
+  claim result.size == @settled.size
+  claim every at, touch in @settled {
+    rope.stands_for(result[at], @trail().before(at), touch, @settled.get(at + 1)?.peg else end)
+  }
 
   List.filled_by(@settled.size, at => {
     touch = @settled[at]
@@ -112,9 +123,6 @@ fn Funnel.chain(self, side: Side) -> edit Deque<Point> {
 fn Funnel.pull_toward(edit self, target: Point, side: Side) {
   proved require @is_sound() and @walk.reaches(target)
   claim @pull(target, side).is_done() and @start == old @start and @walk == old @walk
-  claim every point: Point {
-    if @has(point) { (old self).has(point) }
-  }
 
   other_side = side.opposite()
   while @chain(side).last() is some(peg) {
@@ -141,9 +149,6 @@ fn Funnel.pull_toward(edit self, target: Point, side: Side) {
 fn Funnel.settle_chain(edit self, side: Side) {
   spec whole = (old self).trail().along(side, (old self).pegs_on(side))
   claim @trail() == whole and @left.size == 0 and @right.size == 0 and @walk == old @walk
-  claim every point: Point {
-    if @has(point) { (old self).has(point) }
-  }
 
   while @chain(side).pop_front() is some(peg) {
     invariant @trail().along(side, @pegs_on(side)) == whole
@@ -158,7 +163,9 @@ fn Funnel.settle_chain(edit self, side: Side) {
 // Two reversals make a loop, but the last loop falls short if the path leaves it before it's back
 // on the heading that it arrived with.
 fn Touch.wraps(self, before: Point, after: Point) -> Size {
+  proved require trails.joins(before, self, after)
+  claim rope.stands_for(Contact { peg: @peg, side: @side, wraps: result }, before, self, after)
+
   falls_short = @reversals % 2 == 0 and after.side_of(before, @peg) == @side.opposite()
-  if not falls_short { return @reversals / 2 }
-  Size.of(@reversals / 2 - 1) else panic("a taut path never bends away from a peg")
+  if falls_short { @reversals / 2 - 1 } else { @reversals / 2 }
 }

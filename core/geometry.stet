@@ -1,6 +1,6 @@
 // Points, and exact tests of where they lie. Every Int is a valid coordinate.
 
-must only panic explicitly
+must not panic
 
 import math
 

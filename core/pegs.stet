@@ -1,6 +1,6 @@
 // The pegs, in the order that a path heading east passes them.
 
-must only panic explicitly
+must not panic
 
 import ./geometry { Point }
 

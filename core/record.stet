@@ -6,7 +6,7 @@
 
 part record_rules
 
-must only panic explicitly
+must not panic
 
 import ./geometry { Point, is_on_segment, signed_area }
 import ./pegs { SortedPegs }

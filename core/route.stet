@@ -4,12 +4,13 @@
 // crossing. Since the record is reduced, it never passes a peg and comes straight back the same
 // way, which is what the funnel needs.
 
-must only panic explicitly
+must not panic
 
 import ./funnel { Contact, Funnel }
 import ./geometry { Point }
 import ./pegs { SortedPegs }
 import ./record { Crossing }
+import ./rope
 import ./walk { Walk }
 
 // The record has to be the reduced record of a path from `start` to `end` among these pegs.
@@ -22,7 +23,8 @@ pub fn contacts(
   proved require every crossing in crossings { pegs.points.has(crossing.peg) }
   proved require record.is_reduced(crossings)
   proved require not pegs.points.has(start) and not pegs.points.has(end)
-  claim every contact in result { pegs.points.has(contact.peg) }
+  claim rope.touches_just(pegs.points, start, result, end)
+  claim rope.crossings(pegs.points, start, result, end) == crossings
 
   var string = Funnel(start, proof_only(Walk.toward(pegs, start, crossings.first()?.peg else end)))
 
@@ -36,10 +38,6 @@ pub fn contacts(
       string.walk == Walk.toward(pegs, start, crossings.first()?.peg else end)
     } else {
       string.walk.front == crossings[at - 1].peg and string.walk.run.has(crossings[at - 1])
-    }
-
-    invariant every point: Point {
-      if string.has(point) { pegs.points.has(point) }
     }
 
     west = pegs.count_before(crossing.peg)
@@ -68,13 +66,11 @@ pub fn contacts(
 fn pass_south(edit string: Funnel, pegs: SortedPegs, from: Size, to: Size) {
   require from <= pegs.points.size and to <= pegs.points.size
   proved require string.is_sound() and string.walk.pegs == pegs and string.walk.is_in_gap(from)
+  proved require string.walk.fits_in_a_list()
   proved require from == to
     or string.walk.is_eastward == (from < to)
     or string.walk.has_just_crossed()
   claim went_south(old string, string, from, to)
-  claim every point: Point {
-    if string.has(point) { pegs.points.has(point) or (old string).has(point) }
-  }
 
   if from <= to {
     for at in from..to {

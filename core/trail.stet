@@ -40,18 +40,20 @@ pub spec fn Trail.may_head_for(self, next: Point) -> Bool {
   joins(@before(@touches.size - 1), last, next)
 }
 
+// The path passes the peg once more than it reverses, to the north and the south by turns.
+pub spec fn crossing_count(before: Point, touch: Touch) -> Int {
+  starts_north = touch.side == north_side(before < touch.peg)
+  (touch.reversals + if starts_north { 2 } else { 1 }) / 2
+}
+
 pub spec fn Trail.crossings(self, pegs: [Point]) -> [Crossing] {
   decreases @touches.size
 
   last = @touches.last() else return []
   before = @before(@touches.size - 1)
-
-  // The path passes the peg once more than it reverses, to the north and the south by turns.
-  starts_north = last.side == north_side(before < last.peg)
-  count = (last.reversals + if starts_north { 2 } else { 1 }) / 2
   @without_last().crossings(pegs)
     + segment_crossings(pegs, before, last.peg)
-    + legs.circling(last.peg, last.side, count)
+    + legs.circling(last.peg, last.side, crossing_count(before, last))
 }
 
 // Whether the trail is the walk pulled taut, as far as the apex.
@@ -136,4 +138,15 @@ pub proof fn reversing(trail: Trail, next: Trail, walk: Walk, side: Side) {
 
   prove walk.run_beyond(walk.front) == []
   prove walk.past(walk.front, side).run_beyond(walk.front) == []
+}
+
+pub proof fn ending(trail: Trail, walk: Walk, end: Point) {
+  require trail.follows(walk) and walk.reaches(end) and trail.leads_along(walk, :left, [end])
+
+  spec pegs = walk.pegs.points
+  claim is_leg(pegs, trail.apex(), end)
+  claim walk.crossings == trail.crossings(pegs) + segment_crossings(pegs, trail.apex(), end)
+
+  legs.straightening(walk, trail.apex(), end)
+  prove walk.run_beyond(end) == []
 }

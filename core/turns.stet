@@ -2,7 +2,7 @@
 
 part turn_rules
 
-must only panic explicitly
+must not panic
 
 import ./geometry { Point, Side, is_on_segment, lean, signed_area }
 import ./pegs { SortedPegs }

@@ -112,3 +112,6 @@ pub spec fn Walk.is_in_gap(self, gap: Int) -> Bool {
 
 // Whether the last thing that the walk did was to cross a ray.
 pub spec fn Walk.has_just_crossed(self) -> Bool { @side_of(@front) == north_side(@is_eastward) }
+
+// No list has room for more crossings than this, which limits how often a real walk turns around.
+pub spec fn Walk.fits_in_a_list(self) -> Bool { @crossings.size <= 1 << 48 }
