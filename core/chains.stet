@@ -53,10 +53,7 @@ pub proof fn extending(walk: Walk, side: Side, apex: Point, chain: [Point], next
       and keeps(walk, side, last, next)
       and (chain.size == 0 or rests_on(walk, side, tip(apex, chain[..chain.size - 1]), last, next)))
 
-  if chain.size > 0 {
-    prove (chain + [next])[1..] == chain[1..] + [next]
-    extending(walk, side, chain[0], chain[1..], next)
-  }
+  if chain.size > 0 { extending(walk, side, chain[0], chain[1..], next) }
 }
 
 // A chain's tip and the pegs that it hugs are never across the line of its first segment.

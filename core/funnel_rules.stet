@@ -113,7 +113,6 @@ proof fn coming_free(pull: Pull) {
 
   apex = pull.trail.apex()
   chains.missing_the_first(pull.walk, pull.side.opposite(), apex, pull.far, pull.target)
-  chains.extending(pull.walk, pull.side, apex, pull.near, pull.target)
   if is_held_by(pull.trail, pull.side.opposite()) {
     slopes.are_ordered(apex, pull.trail.without_last().apex(), pull.far[0], pull.target)
   }

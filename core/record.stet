@@ -44,6 +44,7 @@ pub fn reduced_record(pegs: SortedPegs, path: [Point]) -> List<Crossing> fails R
 
   // The first step goes nowhere. It's there so that a path of one point is tested too.
   for at, to in path {
+    // Canceling as it goes leaves the same record as canceling at the end would.
     invariant record == reduced(path_crossings(pegs.points, path[..at]))
     invariant from == path[max(at - 1, 0)]
 

@@ -57,6 +57,8 @@ pub fn contacts(
   }
 
   pass_south(edit string, pegs, gap, pegs.count_before(end))
+
+  // The route has now made every crossing, and has no peg left to pass.
   prove string.walk.crossings == crossings
   prove string.walk.reaches(end) or string.walk.front == end
   string.finish(end)
@@ -87,6 +89,7 @@ fn pass_south(edit string: Funnel, pegs: SortedPegs, from: Size, to: Size) {
   }
 }
 
+// Whether the funnel has gone from one gap to another, and crossed no ray on the way.
 spec fn went_south(before: Funnel, after: Funnel, from: Int, to: Int) -> Bool {
   if not after.is_sound() or after.start != before.start { return false }
   if from == to { return after.walk == before.walk }

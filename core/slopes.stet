@@ -21,9 +21,16 @@ pub proof fn are_ordered(pivot: Point, a: Point, b: Point, c: Point) {
   u = eastward(pivot, a)
   v = eastward(pivot, b)
   w = eastward(pivot, c)
-  order_is_a_cross_product(pivot, a, b)
-  order_is_a_cross_product(pivot, b, c)
-  order_is_a_cross_product(pivot, c, a)
+
+  // Comparing two lines is comparing the vectors that run east along them.
+  prove slope_order(pivot, a, b) == cross(u, v)
+      and slope_order(pivot, b, c) == cross(v, w)
+      and slope_order(pivot, c, a) == cross(w, u) by {
+    order_is_a_cross_product(pivot, a, b)
+    order_is_a_cross_product(pivot, b, c)
+    order_is_a_cross_product(pivot, c, a)
+  }
+
   vectors_are_ordered(u, v, w)
 }
 
@@ -32,7 +39,6 @@ pub proof fn part_of_a_segment(point: Point, a: Point, middle: Point, b: Point) 
   require is_on_segment(middle, a, b) and is_on_segment(point, a, middle)
   claim is_on_segment(point, a, b) and (a <= point <= middle or middle <= point <= a)
 
-  geometry.segments_follow_the_order(point, a, middle)
   if point != a { are_ordered(a, b, middle, point) }
 }
 
@@ -53,22 +59,12 @@ spec fn eastward(a: Point, b: Point) -> Vector {
 
 proof fn order_is_a_cross_product(pivot: Point, a: Point, b: Point) {
   claim slope_order(pivot, a, b) == cross(eastward(pivot, a), eastward(pivot, b))
-
-  cases a < pivot, b < pivot
 }
 
 proof fn vectors_are_ordered(u: Vector, v: Vector, w: Vector) {
   require u.is_eastward() and v.is_eastward() and w.is_eastward()
   claim rises_and_falls(cross(u, v), cross(v, w), cross(w, u))
 
+  // No x is negative, so a positive term needs a negative one to balance it.
   prove cross(u, v) * w.x + cross(v, w) * u.x + cross(w, u) * v.x == 0
-
-  scaling_keeps_sign(cross(u, v), w.x)
-  scaling_keeps_sign(cross(v, w), u.x)
-  scaling_keeps_sign(cross(w, u), v.x)
-  cases u.x == 0, v.x == 0, w.x == 0
-}
-
-proof fn scaling_keeps_sign(n: Int, factor: Int) {
-  claim if factor > 0 { (n * factor > 0) == (n > 0) and (n * factor < 0) == (n < 0) }
 }

@@ -84,6 +84,7 @@ pub spec fn Trail.touching(self, peg: Point, side: Side) -> Trail {
   Trail { ..self, touches: @touches + [Touch { peg, side }] }
 }
 
+// A chain's first peg can be settled, and the rest of the chain then leads on from it.
 pub proof fn settling(trail: Trail, walk: Walk, side: Side, chain: [Point]) {
   require chain.size > 0 and walk.has_passed(chain[0], side)
   require trail.follows(walk) and trail.leads_along(walk, side, chain)
@@ -112,12 +113,8 @@ pub proof fn settling_all(trail: Trail, walk: Walk, side: Side, chain: [Point], 
   claim next.apex() == tip(trail.apex(), chain)
 
   if chain.size > 0 {
-    prove (chain + rest)[1..] == chain[1..] + rest
     settling(trail, walk, side, chain + rest)
     settling_all(trail.touching(chain[0], side), walk, side, chain[1..], rest)
-    prove next == trail.touching(chain[0], side).along(side, chain[1..])
-  } else {
-    prove next == trail
   }
 }
 
@@ -126,6 +123,7 @@ pub proof fn walking_on(trail: Trail, walk: Walk, peg: Point, side: Side) {
   claim trail.follows(walk.past(peg, side))
 }
 
+// When the walk turns around at the apex, one more reversal there keeps the trail in step.
 pub proof fn reversing(trail: Trail, next: Trail, walk: Walk, side: Side) {
   require trail.follows(walk) and trail.apex() == walk.front and walk.can_pass(walk.front, side)
   require trail.touches.last() is some(was)
@@ -140,6 +138,7 @@ pub proof fn reversing(trail: Trail, next: Trail, walk: Walk, side: Side) {
   prove walk.past(walk.front, side).run_beyond(walk.front) == []
 }
 
+// The last leg makes all the crossings that are left.
 pub proof fn ending(trail: Trail, walk: Walk, end: Point) {
   require trail.follows(walk) and walk.reaches(end) and trail.leads_along(walk, :left, [end])
 
@@ -148,5 +147,4 @@ pub proof fn ending(trail: Trail, walk: Walk, end: Point) {
   claim walk.crossings == trail.crossings(pegs) + segment_crossings(pegs, trail.apex(), end)
 
   legs.straightening(walk, trail.apex(), end)
-  prove walk.run_beyond(end) == []
 }

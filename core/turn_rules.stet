@@ -55,7 +55,7 @@ pub proof fn record_gives_turns(pegs: SortedPegs, peg: Point, path: [Point]) {
 
   canceling_keeps_net_count(peg, crossings)
   crossings_give_laps(pegs, peg, path, :left)
-  crossings_give_laps(pegs, peg, path, :right)
+  crossings_give_laps(pegs, peg, path, :right)  // Clockwise laps are counted separately.
 }
 
 proof fn canceling_keeps_net_count(peg: Point, crossings: [Crossing]) {
