@@ -53,7 +53,8 @@ first peg that the path touches. Segments count from 0.
 
 - `side` is the side that the peg is on, for someone who walks along the path. The path bends toward
   that side. A peg that it grazes while running straight is a contact too.
-- `wraps` counts the complete loops around the peg at that contact, on top of the bend.
+- `wraps` counts the complete loops around the peg at that contact, on top of the bend. The bend
+  itself can be almost a full circle, so `points()` alone may seem to turn the other way.
 - A turn count is the angle that the whole path sweeps as the peg sees it, without the fraction of a
   turn. Clockwise is negative.
 - A taut path lies on its pegs, so its `points()` are refused as an input if it has any contact.

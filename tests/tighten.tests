@@ -41,6 +41,15 @@ test "loops around one peg are a single contact" {
   expect board.tighten(orbit(quarters)).length() == 10.0
 }
 
+test "a bend of over half a circle has the same points as a short one the other way" {
+  board = Board([Point(0, 0)])
+  short = board.tighten(orbit(3).map(point => Point(point.x, -point.y)))
+  long = board.tighten(orbit(5))
+  expect long.points() == short.points()
+  expect short.contacts == [on_right(0, 0)]
+  expect long.contacts == [on_left(0, 0)]
+}
+
 test "a single point, or a loop around nothing, has no length" {
   path = each(points([(1, 1)]), points([(1, 1), (1, 1), (5, 1), (-5, 5), (1, 1)]))
   pulled = Board([Point(0, 0)]).tighten(path)
