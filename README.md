@@ -3,7 +3,8 @@
 A Stet package that pulls a path taut among pegs without letting it jump over any, and decides
 whether two paths pass the pegs in equivalent ways.
 
-Add it to a project with `stet add DIR local/taut`, where DIR is this folder.
+Add it to a project with `stet add DIR local/taut`, where DIR is this folder. The first time, that
+takes about half a minute, while Stet proves that the package can't panic.
 
 ```stet
 import local/taut { Board, Point }
@@ -66,24 +67,37 @@ logarithm. A slalom through a million pegs is tightened in about 0.2 s, and a sc
 segments among 10,000 pegs, whose record has 16 million crossings, in about 2 s.
 
 ## What's proved
-These hold for every call that returns or is refused:
-- A path is refused exactly when it's empty or some part of it is on a peg.
+These hold for all pegs and paths. The claims are in taut.stet, and each file in parentheses defines
+their terms.
+- A path is refused exactly when it's empty or some part of it is on a peg. The refusal says which,
+  and names the first peg that the path touches and the first segment that does
+  (core/record_rules.stet).
 - The record is the path's crossings in order, with neighbors that undo each other canceled until
-  there are none.
+  there are none (core/record_rules.stet).
 - `are_equivalent` is true exactly when the ends and the records match, and exactly when the two
-  paths tighten to equal results.
+  paths tighten to equal results. If both are refused, it gives the first one's refusal.
 - Tightening keeps both ends, and every point between them is a peg.
-
-It's also proved that no arithmetic on coordinates overflows, and that no index is out of range.
+- The taut path jumps no peg and has no slack, in this sense. Take a rope that runs straight between
+  the contacts, and at each one bends toward its `side` and makes its `wraps`. That rope makes exactly
+  the crossings in the input's record, and touches no peg but at a contact (core/rope.stet).
+- `turns` has one count for each peg that was given, in that order. It's how often the input, as seen
+  from that peg, comes all the way round to the bearing where it started, less the turns that it
+  takes back (core/turn_rules.stet).
+- Nothing in the package panics, so no integer overflows and no index is out of range. `record`,
+  `are_equivalent` and `tighten` always finish. A call can still run out of memory.
 
 ## What's only tested
-These are tested on examples, and against a plain model on random scenes:
-- Matching records mean that one path can be moved onto the other. That's a standard theorem, and
-  the model checks it with rays that run another way.
-- The taut path jumps no peg, has no slack and is no longer than the input.
-- Its contacts are all the pegs that it touches, with the right sides and wraps.
-- Its length and its turns are right.
+The proofs stop at crossings. Two standard theorems lead on from there, and aren't proved here. Both
+are tested against a plain model on random scenes:
+- Paths with the same ends have matching records exactly when one can be moved onto the other. The
+  model checks that with rays that run another way.
+- A rope with no slack is the shortest of the paths that are equivalent to it. The tests check that
+  it's no longer than the input.
 
-Which peg and segment a refusal names is tested only on examples. Two assumptions of the tightening
-are checked as it runs, and would panic if they broke: that the path doubles back only at a peg, and
-that it never bends away from one.
+Nothing is proved about the value of a length. It's tested against big integers, to 15 digits, with
+coordinates all over the range of Int.
+
+The tests also check the proofs' own definitions. They draw the rope with real arcs, add up turns as
+angles, and find the first collision by its distance.
+
+The times above were measured, and a script tightens paths of a million points.
