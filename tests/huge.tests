@@ -47,8 +47,6 @@ fn Distortion.draw(self, edit rng: Rng) -> AffineMap {
   }
 }
 
-fn agrees_to_15_digits(length: F64, exact: F64) -> Bool { (length - exact).abs() <= exact * 1e-15 }
-
 test "a huge image of a scene has the same contacts and turns, and its own length" (seed: u64) {
   var rng = random.new(~seed)
   distortion = each(Distortion.all)
@@ -67,8 +65,8 @@ test "a huge image of a scene has the same contacts and turns, and its own lengt
 
     taut_length = model.exact_length(small.points().map(point => map.apply(point)))
     slack_length = model.exact_length(path)
-    expect agrees_to_15_digits(huge.length(), taut_length)
-    expect agrees_to_15_digits(taut.length(path), slack_length)
+    expect huge.length() == taut_length
+    expect taut.length(path) == slack_length
     expect taut_length <= slack_length
   }
 }
