@@ -59,8 +59,8 @@ first peg that the path touches. Segments count from 0.
 - A turn count is the angle that the whole path sweeps as the peg sees it, without the fraction of a
   turn. Clockwise is negative.
 - A taut path lies on its pegs, so its `points()` are refused as an input if it has any contact.
-- Everything is exact but a length, which is an F64 that's good to about 15 digits. Allow for that
-  when you compare the lengths of a path that had no slack to lose.
+- Everything is exact but a length, which is the F64 that's nearest to the true one. So
+  `pulled.length() <= taut.length(path)` holds with no allowance for rounding.
 
 A call takes time in proportion to how often the path passes north or south of a peg, times a
 logarithm. A slalom through a million pegs is tightened in about 0.2 s, and a scribble of 10,000 long
@@ -94,8 +94,10 @@ are tested against a plain model on random scenes:
 - A rope with no slack is the shortest of the paths that are equivalent to it. The tests check that
   it's no longer than the input.
 
-Nothing is proved about the value of a length. It's tested against big integers, to 15 digits, with
-coordinates all over the range of Int.
+Nothing is proved about the value of a length. It's tested to the last bit, with coordinates all over
+the range of Int, and at and next to ties between two floats. Nor is it proved that measuring
+finishes: it doubles its precision until the rounding is certain, and core/lengths.stet says why
+that has to happen. This is the one loop that `stet add` says "may not terminate".
 
 The tests also check the proofs' own definitions. They draw the rope with real arcs, add up turns as
 angles, and find the first collision by its distance.

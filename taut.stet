@@ -10,6 +10,7 @@ must not panic
 
 import ./core/funnel
 import ./core/geometry
+import ./core/lengths
 import ./core/pegs { SortedPegs }
 import ./core/record as records
 import ./core/rope
@@ -147,7 +148,8 @@ pub fn TautPath.points(self) -> List<Point> {
   [@start] + @contacts.map(contact => contact.peg) + [@end]
 }
 
+// This is never more than the `length` of the path that was tightened.
 pub fn TautPath.length(self) -> F64 { length(@points()) }
 
-// Returns the length of any path. It's rounded, to about 15 significant digits.
-pub fn length(path: [Point]) -> F64 { geometry.length(path) }
+// Returns the length of any path, as the float that's nearest to its true length.
+pub fn length(path: [Point]) -> F64 { lengths.of_path(path) }

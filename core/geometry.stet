@@ -2,8 +2,6 @@
 
 must not panic
 
-import math
-
 // x grows to the east, and y to the north.
 pub data Point { x: Int, y: Int }
 
@@ -63,14 +61,3 @@ pub fn Point.side_of(self, from: Point, to: Point) -> Side? {
 }
 
 fn cross(a: Point, b: Point) -> i128 { i128(a.x) * b.y - i128(a.y) * b.x }
-
-// Returns the length of the straight segments that join the points.
-pub fn length(path: [Point]) -> F64 {
-  // An exact sum keeps the rounding error from growing with the number of segments.
-  var total = math.ExactSum()
-  for at in 1..path.size { total.add(distance(path[at - 1], path[at])) }
-  total.value()
-}
-
-// Subtracts before it rounds, since two large coordinates may be the same as floats.
-fn distance(a: Point, b: Point) -> F64 { F64(i128(b.x) - a.x).hypot(F64(i128(b.y) - a.y)) }

@@ -30,8 +30,14 @@ fn coil_is_one_contact() -> Bool {
     and pulled.contacts == [Contact { peg, side: :left, wraps: count / 4 - 1 }]
 }
 
+fn cuts_add_no_length() -> Bool {
+  diagonal = List.filled_by(count + 1, at => Point(at, at))
+  taut.length(diagonal) == taut.length([Point(0, 0), Point(count, count)])
+}
+
 fn main() {
   if not slalom_is_straight() { fail WrongAnswer { scene: "slalom" } }
   if not long_chain_is_released() { fail WrongAnswer { scene: "long chain" } }
   if not coil_is_one_contact() { fail WrongAnswer { scene: "coil" } }
+  if not cuts_add_no_length() { fail WrongAnswer { scene: "diagonal" } }
 }

@@ -53,9 +53,9 @@ test "a taut path keeps its ends, and is no longer than the input" (seed: u64) {
     pulled = Board(scene.pegs).tighten(scene.path)
     corners = pulled.points()
     expect corners.first() == scene.path.first() and corners.last() == scene.path.last()
+    expect pulled.length() <= model.exact_length(scene.path)
 
-    // Both sides are rounded sums of square roots.
-    expect pulled.length() <= model.length(scene.path) + 1e-11
+    // This model rounds every segment, but doesn't rely on big integers as the package does.
     expect (pulled.length() - model.length(corners)).abs() <= 1e-11
   }
 }
