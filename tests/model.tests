@@ -17,6 +17,11 @@ pub fn is_on_segment(peg: Point, a: Point, b: Point) -> Bool {
   area(a, b, peg) == 0 and dot(peg, a, b) <= 0
 }
 
+pub fn is_inside_triangle(peg: Point, a: Point, b: Point, c: Point) -> Bool {
+  areas = [area(a, b, peg), area(b, c, peg), area(c, a, peg)]
+  areas.all(part => part > 0) or areas.all(part => part < 0)
+}
+
 pub fn hits_a_peg(pegs: [Point], path: [Point]) -> Bool {
   for at, point in path {
     if pegs.any(peg => is_on_segment(peg, path[max(at - 1, 0)], point)) { return true }
