@@ -68,4 +68,9 @@ test "a length that's at or next to a tie between two floats goes the right way"
   first = Point(start.x + (1 << 61) + 1, 1)
   second = Point(first.x + (1 << 61), first.y + (1 << 31))
   expect taut.length([start, first, second, Point(3071, second.y)]) == base + 2048.0
+
+  // With the first one shorter by 1, they're over a whole number by about 2^-123. That's lost
+  // unless the rounding of both is allowed for.
+  shifted = [first, second, Point(1024, second.y)].map(point => Point(point.x - 1, point.y))
+  expect taut.length([start] + shifted) == base + 2048.0
 }
