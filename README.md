@@ -62,9 +62,12 @@ first peg that the path touches. Segments count from 0.
 - Everything is exact but a length, which is the F64 that's nearest to the true one. So
   `pulled.length() <= taut.length(path)` holds with no allowance for rounding.
 
-A call takes time in proportion to how often the path passes north or south of a peg, times a
-logarithm. A slalom through a million pegs is tightened in about 0.2 s, and a scribble of 10,000 long
-segments among 10,000 pegs, whose record has 16 million crossings, in about 2 s.
+A call takes time in proportion to the path's points plus how often it passes north or south of a
+peg, times a logarithm, even if its record ends up empty. `tighten` also visits every peg, to count
+its turns. A slalom through a million pegs is tightened in about 0.2 s, and a scribble of 10,000 long
+segments among 10,000 pegs, whose record has 16 million crossings, in about 2 s. A length is worked
+out on each call, in about 0.25 s for a million segments, or longer if it's almost exactly halfway
+between two floats.
 
 ## What's proved
 These hold for all pegs and paths. The claims are in taut.stet, and each file in parentheses defines
@@ -76,7 +79,7 @@ their terms.
   there are none (core/record_rules.stet).
 - `are_equivalent` is true exactly when the ends and the records match, and exactly when the two
   paths tighten to equal results. If both are refused, it gives the first one's refusal.
-- Tightening keeps both ends, and every point between them is a peg.
+- Tightening keeps both ends, and every corner between them is a peg.
 - The taut path jumps no peg and has no slack, in this sense. Take a rope that runs straight between
   the contacts, and at each one bends toward its `side` and makes its `wraps`. That rope makes exactly
   the crossings in the input's record, and touches no peg but at a contact (core/rope.stet).
@@ -88,11 +91,11 @@ their terms.
 
 ## What's only tested
 The proofs stop at crossings. Two standard theorems lead on from there, and aren't proved here. Both
-are tested against a plain model on random scenes:
+are tested:
 - Paths with the same ends have matching records exactly when one can be moved onto the other. The
-  model checks that with rays that run another way.
+  tests drag segments aside, compare short walks on a grid, and draw rays that run another way.
 - A rope with no slack is the shortest of the paths that are equivalent to it. The tests check that
-  it's no longer than the input.
+  it's no longer than the input, even one with almost no slack. "Never lengthens" rests on this.
 
 Nothing is proved about the value of a length. It's tested to the last bit, with coordinates all over
 the range of Int, and at and next to ties between two floats. Nor is it proved that measuring
