@@ -1,11 +1,7 @@
 # Notes
 
 ## Open questions
-- What is a "full turn" of a path that isn't closed? We take the angle that the path sweeps as seen
-  from the peg, and drop the fraction of a turn. Counting the ray's crossings would be simpler, but
-  would give a turn to a straight path that merely passes above a peg.
-- May a path start or end on a peg, as a tether that's tied to a post does? We count that as running
-  through the peg, and refuse it. Allowing it would need a rule for the turns around that peg.
+None.
 
 ## Rules that must always hold
 1. Tightening never lets the path jump over a peg.
@@ -15,6 +11,17 @@
 5. The taut path bends only at pegs, and says which side each of them is on.
 6. A path that runs through a peg is refused, and one that misses it, however narrowly, isn't.
 7. The turns reported for a peg are the full turns that the path really makes around it.
+8. A tether with a limit is never longer than it, at any moment of any accepted drive, and no drive
+   that stays within it is refused for length. The true length decides, not the rounded one.
+9. A tether's taut path and length are always exactly those from tightening its anchor followed by
+   all its accepted drives, however the points were split into drives.
+10. A refused or tried drive changes nothing.
 
 ## Other rules
-README.md gives them all.
+- A path that starts or ends on a peg runs through it, and so is refused.
+- A tether's ordinary step, driven or tried, with its length and peak read, gets slower only by a
+  logarithm as its history or its contacts grow. It may take time for each peg that it passes north
+  or south of, but not for the others.
+- A tether's memory may follow its record and the pegs passed on the way, but not its steps.
+
+README.md gives the rest.
