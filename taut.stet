@@ -26,8 +26,12 @@ pub type Refusal = records.Refusal
 pub type Collision = records.Collision
 
 // A set of pegs. Make one, and use it for any number of paths.
-pub type Board { pub readonly pegs: List<Point>, sorted: SortedPegs }
-  claim every peg: Point { @sorted.points.has(peg) == @pegs.has(peg) }
+pub type Board { pub readonly pegs: List<Point>, layout: Frozen<Layout> }
+  claim @layout.given == @pegs
+
+// A board's pegs, in a form that its tethers can share without copying them.
+type Layout { given: List<Point>, sorted: SortedPegs }
+  claim every peg: Point { @sorted.points.has(peg) == @given.has(peg) }
 
 // A path that has been pulled taut. It runs straight from its start to each contact's peg in turn,
 // and then to its end.
@@ -47,7 +51,7 @@ pub TautPath is Equal
 pub fn Board.new(pegs: [Point]) -> Board {
   claim result.pegs == pegs
 
-  Board { pegs, sorted: SortedPegs(pegs) }
+  Board { pegs, layout: Frozen.of(Layout { given: pegs, sorted: SortedPegs(pegs) }) }
 }
 
 pub spec fn Board.refuses(self, path: [Point]) -> Bool {
@@ -67,12 +71,12 @@ pub fn Board.record(self, path: [Point]) -> List<Crossing> fails Refusal {
   claim fails == @refuses(path)
   claim if fails refusal { @refuses_with(path, refusal) }
   claim if succeeds {
-    result == records.reduced(records.path_crossings(@sorted.points, path))
+    result == records.reduced(records.path_crossings(@layout.sorted.points, path))
   }
 
   claim if succeeds { records.is_reduced(result) }
 
-  records.reduced_record(@sorted, path)
+  records.reduced_record(@layout.sorted, path)
 }
 
 // Returns whether one path can be moved onto the other, with its ends held still, without passing
@@ -110,7 +114,8 @@ pub fn Board.tighten(self, path: [Point]) -> TautPath fails Refusal {
   // It jumps no peg, and has no slack: a rope that's held by the contacts makes just the crossings
   // in the record, and touches no other peg.
   claim if succeeds {
-    rope.crossings(@sorted.points, result.start, result.contacts, result.end) == result.record
+    rope.crossings(@layout.sorted.points, result.start, result.contacts, result.end)
+        == result.record
       and rope.touches_just(@pegs, result.start, result.contacts, result.end)
   }
 
@@ -125,11 +130,11 @@ pub fn Board.tighten(self, path: [Point]) -> TautPath fails Refusal {
   prove every peg in @pegs {
     turns.made_around(peg, path) == turns.counted(peg, start, record, end)
   } by {
-    turns.record_gives_turns(@sorted, peg, path)
+    turns.record_gives_turns(@layout.sorted, peg, path)
   }
 
-  contacts = route.contacts(@sorted, start, record, end)
-  proof rope.ignores_order_of_pegs(@sorted.points, @pegs, start, contacts, end)
+  contacts = route.contacts(@layout.sorted, start, record, end)
+  proof rope.ignores_order_of_pegs(@layout.sorted.points, @pegs, start, contacts, end)
   TautPath { start, contacts, end, record, turns: turns.around_each(@pegs, start, record, end) }
 }
 
