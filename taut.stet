@@ -6,6 +6,8 @@
 
 pub module
 
+part tether
+
 must not panic
 
 import ./core/funnel
@@ -133,9 +135,20 @@ pub fn Board.tighten(self, path: [Point]) -> TautPath fails Refusal {
     turns.record_gives_turns(@layout.sorted, peg, path)
   }
 
-  contacts = route.contacts(@layout.sorted, start, record, end)
-  proof rope.ignores_order_of_pegs(@layout.sorted.points, @pegs, start, contacts, end)
-  TautPath { start, contacts, end, record, turns: turns.around_each(@pegs, start, record, end) }
+  pulled = @layout.taut_path(start, record, end)
+  proof rope.ignores_order_of_pegs(@layout.sorted.points, @pegs, start, pulled.contacts, end)
+  pulled
+}
+
+// The record has to be the reduced record of a path from `start` to `end` among these pegs.
+fn Layout.taut_path(self, start: Point, take record: List<Crossing>, end: Point) -> TautPath {
+  proved require every crossing in record { @sorted.points.has(crossing.peg) }
+  proved require records.is_reduced(record)
+  proved require not @sorted.points.has(start) and not @sorted.points.has(end)
+
+  contacts = route.contacts(@sorted, start, record, end)
+  counts = turns.around_each(@given, start, record, end)
+  TautPath { start, contacts, end, record, turns: counts }
 }
 
 pub proof fn equivalent_paths_tighten_alike(board: Board, a: [Point], b: [Point]) {

@@ -63,6 +63,19 @@ pub fn reduced_record(pegs: SortedPegs, path: [Point]) -> List<Crossing> fails R
   record
 }
 
+// Returns the first peg that a segment runs into, if there is one.
+pub fn first_peg_on(pegs: SortedPegs, from: Point, to: Point) -> Point? {
+  var unused = List<Crossing>()
+  trace_segment(edit unused, pegs, from, to)
+}
+
+// Adds to a record the crossings of a path that goes on from `start`, and misses every peg.
+pub fn extend(edit record: List<Crossing>, pegs: SortedPegs, start: Point, points: [Point]) {
+  for at, to in points {
+    if trace_segment(edit record, pegs, points.get(at - 1) else start, to) is not none { never }
+  }
+}
+
 // Adds a segment's crossings to the record. If the segment runs into a peg, this stops there and
 // returns that peg.
 fn trace_segment(edit record: List<Crossing>, pegs: SortedPegs, from: Point, to: Point) -> Point? {

@@ -1,0 +1,71 @@
+import taut { Board, Collision, DriveRefusal, Point, Tether, TetherRefusal }
+import ./helpers { clockwise, on_right, points }
+
+const origin = Point(0, 0)
+const post = Point(3, 4)
+
+fn one_post() -> Board { Board([post]) }
+
+test "a tether catches on a peg, and lets it go when it's driven back" {
+  var tether = Tether(one_post(), origin)
+  tether.drive([Point(0, 9)])
+  tether.drive([Point(6, 9)])
+  tether.drive([Point(6, 0)])
+  expect tether.anchor == origin and tether.end == Point(6, 0)
+  expect tether.taut_path().contacts == [on_right(3, 4)]
+
+  tether.drive(points([(6, 9), (0, 9), (0, 0)]))
+  expect tether.taut_path().record == [] and tether.taut_path().contacts == []
+}
+
+test "a tether wraps a peg, and unwraps it" {
+  var tether = Tether(one_post(), origin)
+  for _ in 0..3 { tether.drive(points([(3, 5), (4, 4), (3, 3), (2, 4)])) }
+  wound = tether.taut_path()
+  expect wound.record == List.filled(3, clockwise(3, 4))
+  expect wound.contacts == [on_right(3, 4, 2)] and wound.turns == [-3]
+
+  for _ in 0..2 { tether.drive(points([(3, 3), (4, 4), (3, 5), (2, 4)])) }
+  unwound = tether.taut_path()
+  expect unwound.record == [clockwise(3, 4)]
+  expect unwound.contacts == [on_right(3, 4)] and unwound.turns == [-1]
+}
+
+test "a drive through a peg is refused whole" {
+  var tether = Tether(one_post(), origin)
+  tether.drive(points([(3, 5), (6, 0)]))
+  before = tether.taut_path()
+  expect tether.drive(points([(5, 0), (1, 8)])) fails :through_peg(Collision {
+    peg: post,
+    segment: 1,
+  })
+
+  expect tether.end == Point(6, 0) and tether.taut_path() == before
+}
+
+test "an anchor can't be on a peg" {
+  expect Tether(one_post(), post) fails :through_peg(Collision { peg: post, segment: 0 })
+}
+
+test "tethers on one board don't affect each other, and can outlive it" {
+  var (over, under) = two_tethers()
+  over.drive(points([(0, 9), (6, 9)]))
+  under.drive(points([(6, 0)]))
+  var copied = copy over
+  over.drive(points([(6, 0)]))
+  copied.drive(points([(0, 9), (0, 0), (6, 0)]))
+  expect over.taut_path().contacts == [on_right(3, 4)]
+  expect under.taut_path().contacts == [] and copied.taut_path().contacts == []
+}
+
+fn two_tethers() -> (Tether, Tether) {
+  board = one_post()
+  (Tether(board, origin), Tether(board, origin))
+}
+
+test "a tether's refusals explain themselves" {
+  hit = Collision { peg: post, segment: 2 }
+  expect "{TetherRefusal.through_peg(hit)}" == "the anchor is on the peg at (3, 4)"
+  expect "{DriveRefusal.through_peg(hit)}"
+    == "segment 2 of the drive runs through the peg at (3, 4)"
+}
