@@ -8,6 +8,9 @@ must not panic
 import big { Integer, Nat }
 import ./geometry { Point }
 
+// A lower and an upper bound on a length times some scale.
+type Bounds { low: Nat, high: Nat }
+
 // Returns the float that's nearest to the length of the segments that join the points.
 pub fn of_path(path: [Point]) -> F64 {
   // A second pass is only needed if the length is very close to a tie between two floats. The
@@ -15,14 +18,36 @@ pub fn of_path(path: [Point]) -> F64 {
   // else the total is irrational, and so isn't a tie.
   var scale = Nat.from_u64(1).shl(64)
   loop {
-    (low, high) = scaled_bounds(path, scale)
-    if unscaled(low, scale) is some(length) and unscaled(high, scale) == length { return length }
+    if scaled_bounds(path, scale).nearest_float(scale) is some(length) { return length }
     scale = scale.mul(scale)
   }
 }
 
-// Returns a lower and an upper bound on the path's length times `scale`.
-fn scaled_bounds(path: [Point], scale: Nat) -> (Nat, Nat) {
+// A length that's added up a segment at a time. It gives no answer in the rare case that it's too
+// close to call, and the caller then has to measure the whole path.
+pub type Tally { bounds: Bounds = Bounds { low: Nat.zero(), high: Nat.zero() } }
+
+// With 64 binary places, about one length in 2,000 would be too close to call, so that a tether's
+// average step would take time for each of its contacts.
+const tally_scale = Nat.from_u64(1).shl(128)
+
+pub fn Tally.zero() -> Tally { Tally {} }
+
+pub fn Tally.plus(self, from: Point, to: Point) -> Tally {
+  segment = scaled_bounds([from, to], tally_scale)
+  Tally {
+    bounds: Bounds { low: @bounds.low.add(segment.low), high: @bounds.high.add(segment.high) },
+  }
+}
+
+pub fn Tally.nearest_float(self) -> F64? { @bounds.nearest_float(tally_scale) }
+
+// Whether this tally has grown since it was `earlier`. Any segment that goes somewhere adds to it.
+pub fn Tally.has_grown_since(self, earlier: Tally) -> Bool {
+  @bounds.low.compare(earlier.bounds.low) > 0
+}
+
+fn scaled_bounds(path: [Point], scale: Nat) -> Bounds {
   squared_scale = scale.mul(scale)
   var low = Nat.zero(), inexact_roots = 0
   for at in 1..path.size {
@@ -32,7 +57,13 @@ fn scaled_bounds(path: [Point], scale: Nat) -> (Nat, Nat) {
     if root.mul(root) != square { inexact_roots += 1 }
   }
 
-  (low, low.add(Nat.from_u64(u64(inexact_roots))))
+  Bounds { low, high: low.add(Nat.from_u64(u64(inexact_roots))) }
+}
+
+// Returns none if the two bounds round to different floats.
+fn Bounds.nearest_float(self, scale: Nat) -> F64? {
+  length = unscaled(@low, scale)
+  if unscaled(@high, scale) == length { length } else { none }
 }
 
 fn squared_distance(a: Point, b: Point) -> Nat {
