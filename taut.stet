@@ -17,6 +17,7 @@ import ./core/pegs { SortedPegs }
 import ./core/record as records
 import ./core/rope
 import ./core/route
+import ./core/sleeve { Sleeve }
 import ./core/turns
 
 pub type Point = geometry.Point

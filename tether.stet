@@ -28,7 +28,12 @@ pub type Tether {
   pub readonly end: Point,
   layout: Frozen<Layout>,
   record: List<Crossing> = [],
+  stretch: Stretch,
 }
+
+// All that's needed to measure a tether as it's driven on. Copying it takes constant time, so a
+// drive is worked out on a copy, which only replaces the tether's own if it's accepted.
+type Stretch { sleeve: Sleeve, length: F64 = 0.0, peak: F64 = 0.0 }
 
 // Makes a tether whose free end is at its anchor.
 pub fn Tether.new(board: Board, anchor: Point) -> Tether fails TetherRefusal {
@@ -36,20 +41,39 @@ pub fn Tether.new(board: Board, anchor: Point) -> Tether fails TetherRefusal {
     fail :through_peg(Collision { peg, segment: 0 })
   }
 
-  Tether { anchor, end: anchor, layout: board.layout }
+  Tether { anchor, end: anchor, layout: board.layout, stretch: Stretch { sleeve: Sleeve(anchor) } }
 }
 
 // Moves the free end straight to each point in turn. If any segment is refused, nothing changes.
 pub fn Tether.drive(edit self, points: [Point]) fails DriveRefusal {
-  for segment, to in points {
-    if records.first_peg_on(@layout.sorted, points.get(segment - 1) else @end, to) is some(peg) {
-      fail :through_peg(Collision { peg, segment })
-    }
-  }
-
+  @stretch = @stretch_after(points)
   records.extend(edit @record, @layout.sorted, @end, points)
   @end = points.last() else @end
 }
+
+fn Tether.stretch_after(self, points: [Point]) -> Stretch fails DriveRefusal {
+  var stretch = @stretch
+  for segment, to in points {
+    from = points.get(segment - 1) else @end
+    if records.first_peg_on(@layout.sorted, from, to) is some(peg) {
+      fail :through_peg(Collision { peg, segment })
+    }
+
+    // Along a segment that misses every peg, the taut length is a convex function of the distance
+    // driven. So it's greatest at one of the ends, and the start has been measured already.
+    stretch.sleeve.follow(@layout.sorted, from, to)
+    stretch.length = stretch.sleeve.taut_to(to).length()
+    stretch.peak = max(stretch.peak, stretch.length)
+  }
+
+  stretch
+}
+
+// Returns the float that's nearest to the taut length.
+pub fn Tether.length(self) -> F64 { @stretch.length }
+
+// Returns the float that's nearest to the greatest taut length at any moment so far.
+pub fn Tether.peak(self) -> F64 { @stretch.peak }
 
 // Returns what tightening the anchor followed by every accepted drive would, and takes as long as
 // tightening does.

@@ -1,6 +1,7 @@
 // Drives tethers through random scenes, and compares them with tightening their whole history.
 import random { Rng }
 import taut { Board, Point, Tether }
+import ./model
 import ./scenes
 
 // Splits points into drives of up to four. Some are empty.
@@ -25,7 +26,54 @@ test "a tether is its history pulled taut, however that's split into drives" (se
     for drive in split(edit rng, scene.path[1..] + scene.path.reversed()) {
       tether.drive(drive)
       history += drive
-      expect tether.taut_path() == board.tighten(history)
+      pulled = board.tighten(history)
+      expect tether.taut_path() == pulled and tether.length() == pulled.length()
     }
+  }
+}
+
+// Short steps among many pegs build long chains, and then lift the tether off parts of them.
+test "a tether that roams a crowded board measures what tightening gives" (seed: u64) {
+  var rng = random.new(seed)
+  pegs = each(
+    scenes.scatter(edit rng, 12, 60),
+    List.filled_by(25, at => Point(at - 12, (at - 12) * (at - 12) / 6 - 12)),
+    List.filled_by(49, at => Point(at / 7 * 3 - 10, at % 7 * 3 - 10)),
+  )
+  board = Board(pegs)
+  var tether = Tether(board, Point(-13, 0)), history: List<Point> = [tether.anchor]
+  for _ in 0..120 {
+    step = scenes.scatter(edit rng, 1 + rng.below(12), 1)[0]
+    to = Point((tether.end.x + step.x).clamp(-14, 14), (tether.end.y + step.y).clamp(-14, 14))
+    if model.hits_a_peg(pegs, [tether.end, to]) { continue }
+    tether.drive([to])
+    history.push(to)
+    expect tether.length() == board.tighten(history).length()
+  }
+}
+
+const zoom = 6
+
+// The package only measures at the ends of segments. This also looks at moments between them.
+test "the peak is the greatest length at any moment" (seed: u64) {
+  for scene in scenes.batch(seed).first_items(10) {
+    board = Board(scene.pegs.map(peg => Point(peg.x * zoom, peg.y * zoom)))
+    path = scene.path.first_items(12).map(point => Point(point.x * zoom, point.y * zoom))
+    var tether = Tether(board, path[0]), greatest = 0.0
+    for at in 1..path.size {
+      (from, to) = (path[at - 1], path[at])
+      for part in 1..=zoom {
+        moment =
+          Point(from.x + (to.x - from.x) / zoom * part, from.y + (to.y - from.y) / zoom * part)
+        greatest = max(greatest, board.tighten(path[..at] + [moment]).length())
+      }
+
+      tether.drive([to])
+      expect tether.peak() == greatest
+    }
+
+    var at_once = Tether(board, path[0])
+    at_once.drive(path)
+    expect at_once.peak() == greatest
   }
 }

@@ -3,7 +3,7 @@
 // An affine map changes no contact and no turn, except that a mirror swaps left and right. So the
 // answers for a small scene, which the other tests check, give the answers for its image.
 import random { Rng }
-import taut { Board, Contact, Point }
+import taut { Board, Contact, Point, Tether }
 import ./helpers { points }
 import ./model
 import ./scenes
@@ -68,6 +68,21 @@ test "a huge image of a scene has the same contacts and turns, and its own lengt
     expect huge.length() == taut_length
     expect taut.length(path) == slack_length
     expect taut_length <= slack_length
+  }
+}
+
+test "a tether on a huge image of a scene measures what tightening gives" (seed: u64) {
+  var rng = random.new(~seed)
+  distortion = each(Distortion.all)
+  for scene in scenes.batch(seed).first_items(8) {
+    map = distortion.draw(edit rng)
+    board = Board(scene.pegs.map(peg => map.apply(peg)))
+    path = scene.path.map(point => map.apply(point))
+    var tether = Tether(board, path[0])
+    for at, point in path {
+      tether.drive([point])
+      expect tether.length() == board.tighten(path[..=at]).length()
+    }
   }
 }
 

@@ -8,27 +8,46 @@ fn one_post() -> Board { Board([post]) }
 
 test "a tether catches on a peg, and lets it go when it's driven back" {
   var tether = Tether(one_post(), origin)
+  expect tether.length() == 0.0 and tether.peak() == 0.0
   tether.drive([Point(0, 9)])
+  expect tether.length() == 9.0
   tether.drive([Point(6, 9)])
+  expect tether.length() == 10.816653826391969
   tether.drive([Point(6, 0)])
+  expect tether.length() == 10.0 and tether.peak() == 10.816653826391969
   expect tether.anchor == origin and tether.end == Point(6, 0)
   expect tether.taut_path().contacts == [on_right(3, 4)]
 
   tether.drive(points([(6, 9), (0, 9), (0, 0)]))
+  expect tether.length() == 0.0 and tether.peak() == 10.816653826391969
   expect tether.taut_path().record == [] and tether.taut_path().contacts == []
 }
 
 test "a tether wraps a peg, and unwraps it" {
   var tether = Tether(one_post(), origin)
   for _ in 0..3 { tether.drive(points([(3, 5), (4, 4), (3, 3), (2, 4)])) }
+  expect tether.length() == 6.0 and tether.peak() == 6.0
   wound = tether.taut_path()
   expect wound.record == List.filled(3, clockwise(3, 4))
   expect wound.contacts == [on_right(3, 4, 2)] and wound.turns == [-3]
 
   for _ in 0..2 { tether.drive(points([(3, 3), (4, 4), (3, 5), (2, 4)])) }
+  expect tether.length() == 6.0
   unwound = tether.taut_path()
   expect unwound.record == [clockwise(3, 4)]
   expect unwound.contacts == [on_right(3, 4)] and unwound.turns == [-1]
+}
+
+test "a tether grazes pegs in line, comes off them and catches on them again" {
+  var tether = Tether(Board(points([(2, 0), (4, 0)])), origin)
+  both = points([(2, 0), (4, 0)]).map(peg => on_right(peg.x, peg.y))
+  tether.drive(points([(3, 1), (6, 0)]))
+  expect tether.length() == 6.0 and tether.taut_path().contacts == both
+  tether.drive([Point(5, 1)])
+  expect tether.length() == 5.0990195135927845 and tether.taut_path().contacts == []
+  tether.drive([Point(5, -1)])
+  expect tether.length() == 5.414213562373095 and tether.taut_path().contacts == both
+  expect tether.peak() == 6.0
 }
 
 test "a drive through a peg is refused whole" {
@@ -41,6 +60,7 @@ test "a drive through a peg is refused whole" {
   })
 
   expect tether.end == Point(6, 0) and tether.taut_path() == before
+  expect tether.length() == 10.0 and tether.peak() == 10.0
 }
 
 test "an anchor can't be on a peg" {
@@ -56,6 +76,7 @@ test "tethers on one board don't affect each other, and can outlive it" {
   copied.drive(points([(0, 9), (0, 0), (6, 0)]))
   expect over.taut_path().contacts == [on_right(3, 4)]
   expect under.taut_path().contacts == [] and copied.taut_path().contacts == []
+  expect [over.length(), under.length(), copied.length()] == [10.0, 6.0, 6.0]
 }
 
 fn two_tethers() -> (Tether, Tether) {

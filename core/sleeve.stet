@@ -1,0 +1,85 @@
+// The pegs that a path has passed and not come back past, from which its taut form can be found in
+// logarithmic time.
+//
+// This is the funnel algorithm of funnel.stet, for a path that may also go back. That one edits its
+// chains, and can't undo a pass. Here each pass makes a new funnel that shares its chains with the
+// one before, so going back is just returning to that one.
+
+must not panic
+
+import ./geometry { Point, Side }
+import ./pegs { SortedPegs }
+import ./polyline { Polyline }
+
+pub type Sleeve { funnel: Frozen<Funnel> }
+
+// Each polyline is a taut path from the start. `settled` is the part that no peg ahead can lift
+// off. The other two go on from there to the latest peg that was passed on their side, if it's
+// beyond.
+type Funnel { settled: Polyline, left: Polyline, right: Polyline, last_pass: Pass? }
+
+type Pass { peg: Point, side: Side, before: Sleeve }
+
+pub fn Sleeve.new(start: Point) -> Sleeve {
+  line = Polyline(start)
+  Sleeve { funnel: Frozen.of(Funnel { settled: line, left: line, right: line, last_pass: none }) }
+}
+
+// Follows the path along its next segment, which has to miss every peg.
+pub fn Sleeve.follow(edit self, pegs: SortedPegs, from: Point, to: Point) {
+  (from_gap, to_gap) = (pegs.count_before(from), pegs.count_before(to))
+  if from_gap <= to_gap {
+    for peg in pegs.points[from_gap..to_gap] { @pass(peg, peg.side_of(from, to) else never) }
+  } else {
+    for peg in reverse pegs.points[to_gap..from_gap] {
+      @pass(peg, peg.side_of(from, to) else never)
+    }
+  }
+}
+
+// Returns the taut path from the start to `end`, which is where the last segment ended.
+pub fn Sleeve.taut_to(self, end: Point) -> Polyline { @funnel.taut_to(end) }
+
+fn Sleeve.pass(edit self, peg: Point, side: Side) {
+  pass = Pass { peg, side, before: self }
+  @funnel = match @funnel.last_pass {
+    // A path that comes back the way it went has the peg on its other side.
+    some(last) if last.peg == peg and last.side != side => last.before.funnel
+    some(last) if last.peg == peg => Frozen.of(@funnel.doubled_back(pass))
+    else => Frozen.of(@funnel.advanced(pass))
+  }
+}
+
+// Nothing ahead can lift a path off a peg that it doubles back around.
+fn Funnel.doubled_back(self, take pass: Pass) -> Funnel {
+  settled = @chain(pass.side)
+  Funnel { settled, left: settled, right: settled, last_pass: pass }
+}
+
+fn Funnel.advanced(self, take pass: Pass) -> Funnel {
+  near = @taut_to(pass.peg)
+
+  // If the path catches on pegs across from this one, it's held against them for good.
+  settled = @resting_on(pass.side.opposite(), pass.peg)
+  match pass.side {
+    :left => Funnel { settled, left: near, right: @right, last_pass: pass }
+    :right => Funnel { settled, left: @left, right: near, last_pass: pass }
+  }
+}
+
+// The chains bend apart, so the path to a target that's ahead can't rest on both.
+fn Funnel.taut_to(self, target: Point) -> Polyline {
+  left = @resting_on(:left, target)
+  support = if left.goes_beyond(@settled) { left } else { @resting_on(:right, target) }
+  support.extended(target)
+}
+
+// Returns a chain without the pegs that the path to a target is lifted off. As in funnel.stet, a
+// peg that's exactly in line counts as touched.
+fn Funnel.resting_on(self, side: Side, target: Point) -> Polyline {
+  @chain(side).cut_back(@settled, (before, peg) => target.side_of(before, peg) == side.opposite())
+}
+
+fn Funnel.chain(self, side: Side) -> read Polyline {
+  if side == :left { @left } else { @right }
+}
