@@ -2,23 +2,26 @@
 
 part of taut
 
-pub type TetherRefusal = through_peg(Collision)
+pub type TetherRefusal = negative_limit | through_peg(Collision)
 
 pub TetherRefusal is Shown {
   fn text(self) -> Text {
     match self {
+      :negative_limit => "the tether's limit is negative"
       :through_peg(hit) => "the anchor is on the peg at {hit.peg}"
     }
   }
 }
 
-// Segment 0 of a drive runs from the tether's end to the drive's first point.
-pub type DriveRefusal = through_peg(Collision)
+// Each case says which segment was refused. Segment 0 runs from the tether's end to the drive's
+// first point.
+pub type DriveRefusal = through_peg(Collision) | too_long(Size)
 
 pub DriveRefusal is Shown {
   fn text(self) -> Text {
     match self {
       :through_peg(hit) => "segment {hit.segment} of the drive runs through the peg at {hit.peg}"
+      :too_long(segment) => "segment {segment} of the drive needs more tether than the limit"
     }
   }
 }
@@ -26,22 +29,31 @@ pub DriveRefusal is Shown {
 pub type Tether {
   pub readonly anchor: Point,
   pub readonly end: Point,
+  pub readonly limit: Int?,
   layout: Frozen<Layout>,
   record: List<Crossing> = [],
   stretch: Stretch,
 }
+  claim if @limit is some(most) { most >= 0 }
 
 // All that's needed to measure a tether as it's driven on. Copying it takes constant time, so a
 // drive is worked out on a copy, which only replaces the tether's own if it's accepted.
 type Stretch { sleeve: Sleeve, length: F64 = 0.0, peak: F64 = 0.0 }
 
-// Makes a tether whose free end is at its anchor.
-pub fn Tether.new(board: Board, anchor: Point) -> Tether fails TetherRefusal {
+// Makes a tether whose free end is at its anchor. It can be as long as its limit, but no longer.
+pub fn Tether.new(board: Board, anchor: Point, limit: Int? = none) -> Tether fails TetherRefusal {
+  if limit is some(most) and most < 0 { fail :negative_limit }
   if records.first_peg_on(board.layout.sorted, anchor, anchor) is some(peg) {
     fail :through_peg(Collision { peg, segment: 0 })
   }
 
-  Tether { anchor, end: anchor, layout: board.layout, stretch: Stretch { sleeve: Sleeve(anchor) } }
+  Tether {
+    anchor,
+    end: anchor,
+    limit,
+    layout: board.layout,
+    stretch: Stretch { sleeve: Sleeve(anchor) },
+  }
 }
 
 // Moves the free end straight to each point in turn. If any segment is refused, nothing changes.
@@ -62,7 +74,9 @@ fn Tether.stretch_after(self, points: [Point]) -> Stretch fails DriveRefusal {
     // Along a segment that misses every peg, the taut length is a convex function of the distance
     // driven. So it's greatest at one of the ends, and the start has been measured already.
     stretch.sleeve.follow(@layout.sorted, from, to)
-    stretch.length = stretch.sleeve.taut_to(to).length()
+    line = stretch.sleeve.taut_to(to)
+    if @limit is some(most) and line.exceeds(u64(most)) { fail :too_long(segment) }
+    stretch.length = line.length()
     stretch.peak = max(stretch.peak, stretch.length)
   }
 

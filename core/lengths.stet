@@ -23,6 +23,15 @@ pub fn of_path(path: [Point]) -> F64 {
   }
 }
 
+// Returns whether a path's true length is over the limit. The passes end as those of `of_path` do.
+pub fn exceeds(path: [Point], limit: u64) -> Bool {
+  var scale = Nat.from_u64(1).shl(64)
+  loop {
+    if scaled_bounds(path, scale).exceeds(limit, scale) is some(is_over) { return is_over }
+    scale = scale.mul(scale)
+  }
+}
+
 // A length that's added up a segment at a time. It gives no answer in the rare case that it's too
 // close to call, and the caller then has to measure the whole path.
 pub type Tally { bounds: Bounds = Bounds { low: Nat.zero(), high: Nat.zero() } }
@@ -41,6 +50,8 @@ pub fn Tally.plus(self, from: Point, to: Point) -> Tally {
 }
 
 pub fn Tally.nearest_float(self) -> F64? { @bounds.nearest_float(tally_scale) }
+
+pub fn Tally.exceeds(self, limit: u64) -> Bool? { @bounds.exceeds(limit, tally_scale) }
 
 // Whether this tally has grown since it was `earlier`. Any segment that goes somewhere adds to it.
 pub fn Tally.has_grown_since(self, earlier: Tally) -> Bool {
@@ -64,6 +75,13 @@ fn scaled_bounds(path: [Point], scale: Nat) -> Bounds {
 fn Bounds.nearest_float(self, scale: Nat) -> F64? {
   length = unscaled(@low, scale)
   if unscaled(@high, scale) == length { length } else { none }
+}
+
+// Returns none if one bound is over the limit and the other isn't.
+fn Bounds.exceeds(self, limit: u64, scale: Nat) -> Bool? {
+  scaled_limit = Nat.from_u64(limit).mul(scale)
+  is_over = @low.compare(scaled_limit) > 0
+  if (@high.compare(scaled_limit) > 0) == is_over { is_over } else { none }
 }
 
 fn squared_distance(a: Point, b: Point) -> Nat {

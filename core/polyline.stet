@@ -65,6 +65,11 @@ fn Corner.is_cut(self, base: Polyline, is_unwanted: fn(Point, Point) -> Bool) ->
 // Returns the float that's nearest to the true length.
 pub fn Polyline.length(self) -> F64 { @last.tally.nearest_float() else lengths.of_path(@points()) }
 
+// Returns whether the true length is over the limit.
+pub fn Polyline.exceeds(self, limit: u64) -> Bool {
+  @last.tally.exceeds(limit) else lengths.exceeds(@points(), limit)
+}
+
 fn Polyline.points(self) -> List<Point> {
   var corner = @last, points: List<Point> = [@last.point]
   while corner.links is some(links) {

@@ -1,6 +1,6 @@
 // Drives tethers through random scenes, and compares them with tightening their whole history.
 import random { Rng }
-import taut { Board, Point, Tether }
+import taut { Board, Collision, DriveRefusal, Point, Tether }
 import ./model
 import ./scenes
 
@@ -75,5 +75,46 @@ test "the peak is the greatest length at any moment" (seed: u64) {
     var at_once = Tether(board, path[0])
     at_once.drive(path)
     expect at_once.peak() == greatest
+  }
+}
+
+// Judges a drive slowly, with the whole history tightened after each segment.
+fn expected_refusal(board: Board, history: [Point], limit: Int, drive: [Point]) -> DriveRefusal? {
+  var path = copy history
+  for segment, to in drive {
+    if model.first_collision(board.pegs, [path[path.size - 1], to]) is some(hit) {
+      return :through_peg(Collision { peg: hit.peg, segment })
+    }
+
+    path.push(to)
+    if model.is_longer_than(board.tighten(path).points(), limit) { return :too_long(segment) }
+  }
+
+  none
+}
+
+test "a drive is refused just when the model says, and then changes nothing" (seed: u64) {
+  var rng = random.new(~seed)
+  for scene in scenes.batch(seed).first_items(10) {
+    board = Board(scene.pegs)
+    limit = rng.below(6 * scene.reach)
+    var tether = Tether(board, scene.path[0], limit)
+    var history: List<Point> = [scene.path[0]], peak = 0.0
+    for drive in split(edit rng, scenes.scatter(edit rng, scene.reach, 60)) {
+      if expected_refusal(board, history, limit, drive) is some(refusal) {
+        expect tether.drive(drive) fails refusal
+      } else {
+        tether.drive(drive)
+        for point in drive {
+          history.push(point)
+          peak = max(peak, board.tighten(history).length())
+        }
+      }
+
+      pulled = board.tighten(history)
+      expect tether.taut_path() == pulled and tether.end == pulled.end
+      expect tether.length() == pulled.length() and tether.peak() == peak
+      expect tether.peak() <= F64(limit)
+    }
   }
 }

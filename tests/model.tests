@@ -1,5 +1,6 @@
 // Slow, plain answers to compare the package with. They call none of its code. Apart from
-// `exact_length`, they only work for coordinates that are far from overflowing.
+// `exact_length` and `is_longer_than`, they only work for coordinates that are far from
+// overflowing.
 import big { Integer, Nat }
 import math { tau }
 import taut { Collision, Point }
@@ -89,6 +90,20 @@ pub fn exact_length(path: [Point]) -> F64 {
   }
 
   (total.to_integer().to_float() else panic("a length fits in a float")) / 2.0.powi(places)
+}
+
+// Rounds each segment up, to 256 binary places. So a whole length comes out exact.
+pub fn is_longer_than(path: [Point], limit: Int) -> Bool {
+  places = 256
+  var total = Nat.zero()
+  for at in 1..path.size {
+    square = squared_gap(path[at - 1].x, path[at].x).add(squared_gap(path[at - 1].y, path[at].y))
+    if square.shl(2 * places).checked_sub(Nat.from_u64(1)) is some(just_under) {
+      total = total.add(just_under.sqrt()).add(Nat.from_u64(1))
+    }
+  }
+
+  total.compare(Nat.from_u64(u64(limit)).shl(places)) > 0
 }
 
 fn squared_gap(a: Int, b: Int) -> Nat { Integer.from_int(a).sub_int(b).magnitude.pow(2) }

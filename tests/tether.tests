@@ -8,7 +8,7 @@ fn one_post() -> Board { Board([post]) }
 
 test "a tether catches on a peg, and lets it go when it's driven back" {
   var tether = Tether(one_post(), origin)
-  expect tether.length() == 0.0 and tether.peak() == 0.0
+  expect tether.limit is none and tether.length() == 0.0 and tether.peak() == 0.0
   tether.drive([Point(0, 9)])
   expect tether.length() == 9.0
   tether.drive([Point(6, 9)])
@@ -24,7 +24,7 @@ test "a tether catches on a peg, and lets it go when it's driven back" {
 }
 
 test "a tether wraps a peg, and unwraps it" {
-  var tether = Tether(one_post(), origin)
+  var tether = Tether(one_post(), origin, 10)
   for _ in 0..3 { tether.drive(points([(3, 5), (4, 4), (3, 3), (2, 4)])) }
   expect tether.length() == 6.0 and tether.peak() == 6.0
   wound = tether.taut_path()
@@ -39,7 +39,7 @@ test "a tether wraps a peg, and unwraps it" {
 }
 
 test "a tether grazes pegs in line, comes off them and catches on them again" {
-  var tether = Tether(Board(points([(2, 0), (4, 0)])), origin)
+  var tether = Tether(Board(points([(2, 0), (4, 0)])), origin, 6)
   both = points([(2, 0), (4, 0)]).map(peg => on_right(peg.x, peg.y))
   tether.drive(points([(3, 1), (6, 0)]))
   expect tether.length() == 6.0 and tether.taut_path().contacts == both
@@ -89,4 +89,6 @@ test "a tether's refusals explain themselves" {
   expect "{TetherRefusal.through_peg(hit)}" == "the anchor is on the peg at (3, 4)"
   expect "{DriveRefusal.through_peg(hit)}"
     == "segment 2 of the drive runs through the peg at (3, 4)"
+  expect "{TetherRefusal.negative_limit}" == "the tether's limit is negative"
+  expect "{DriveRefusal.too_long(2)}" == "segment 2 of the drive needs more tether than the limit"
 }
