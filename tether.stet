@@ -26,6 +26,9 @@ pub DriveRefusal is Shown {
   }
 }
 
+// The length and peak that a tether would have after a drive.
+pub data Forecast { length: F64, peak: F64 }
+
 pub type Tether {
   pub readonly anchor: Point,
   pub readonly end: Point,
@@ -61,6 +64,12 @@ pub fn Tether.drive(edit self, points: [Point]) fails DriveRefusal {
   @stretch = @stretch_after(points)
   records.extend(edit @record, @layout.sorted, @end, points)
   @end = points.last() else @end
+}
+
+// Fails as `drive` would, or else returns what the tether would then measure.
+pub fn Tether.try_drive(self, points: [Point]) -> Forecast fails DriveRefusal {
+  stretch = @stretch_after(points)
+  Forecast { length: stretch.length, peak: stretch.peak }
 }
 
 fn Tether.stretch_after(self, points: [Point]) -> Stretch fails DriveRefusal {

@@ -1,6 +1,6 @@
 // Drives tethers through random scenes, and compares them with tightening their whole history.
 import random { Rng }
-import taut { Board, Collision, DriveRefusal, Point, Tether }
+import taut { Board, Collision, DriveRefusal, Forecast, Point, Tether }
 import ./model
 import ./scenes
 
@@ -93,7 +93,7 @@ fn expected_refusal(board: Board, history: [Point], limit: Int, drive: [Point]) 
   none
 }
 
-test "a drive is refused just when the model says, and then changes nothing" (seed: u64) {
+test "a drive or a try is refused just when the model says, and changes nothing" (seed: u64) {
   var rng = random.new(~seed)
   for scene in scenes.batch(seed).first_items(10) {
     board = Board(scene.pegs)
@@ -102,9 +102,12 @@ test "a drive is refused just when the model says, and then changes nothing" (se
     var history: List<Point> = [scene.path[0]], peak = 0.0
     for drive in split(edit rng, scenes.scatter(edit rng, scene.reach, 60)) {
       if expected_refusal(board, history, limit, drive) is some(refusal) {
+        expect tether.try_drive(drive) fails refusal
         expect tether.drive(drive) fails refusal
       } else {
+        forecast = tether.try_drive(drive)
         tether.drive(drive)
+        expect forecast == Forecast { length: tether.length(), peak: tether.peak() }
         for point in drive {
           history.push(point)
           peak = max(peak, board.tighten(history).length())

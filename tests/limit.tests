@@ -1,4 +1,4 @@
-import taut { Board, Collision, Point, Tether }
+import taut { Board, Collision, Forecast, Point, Tether }
 import ./helpers { points }
 
 const origin = Point(0, 0)
@@ -9,6 +9,8 @@ test "a drive is refused if the tether runs out halfway, but may use all of it" 
   expect tether.drive(points([(0, 9), (6, 9), (6, 0)])) fails :too_long(1)
   expect tether.end == origin and tether.peak() == 0.0
 
+  expect tether.try_drive(points([(3, 5), (6, 0)])) == Forecast { length: 10.0, peak: 10.0 }
+  expect tether.length() == 0.0 and tether.peak() == 0.0
   tether.drive(points([(3, 5), (6, 0)]))
   expect tether.limit == 10 and tether.length() == 10.0 and tether.peak() == 10.0
 }
@@ -19,6 +21,8 @@ test "the first segment that's refused gives the reason" {
   hit = Collision { peg: post, segment: 1 }
   expect tether.drive(points([(5, 0), (1, 8)])) fails :through_peg(hit)
   expect tether.drive(points([(7, 0), (3, 4)])) fails :too_long(0)
+  expect tether.try_drive(points([(5, 0), (1, 8)])) fails :through_peg(hit)
+  expect tether.try_drive(points([(7, 0), (3, 4)])) fails :too_long(0)
   expect tether.end == Point(6, 0)
 }
 
