@@ -36,7 +36,12 @@ pub type Tether {
   layout: Frozen<Layout>,
   record: List<Crossing> = [],
   stretch: Stretch,
+
+  // The anchor, followed by every accepted drive. This is only for the claims, and takes no memory.
+  pub readonly history: ProofOnly<List<Point>>,
 }
+  claim @history.first() == @anchor and @history.last() == @end
+  claim records.is_record_of(@layout.sorted.points, @history, @record)
   claim if @limit is some(most) { most >= 0 }
 
 // All that's needed to measure a tether as it's driven on. Copying it takes constant time, so a
@@ -45,6 +50,19 @@ type Stretch { sleeve: Sleeve, length: F64 = 0.0, peak: F64 = 0.0 }
 
 // Makes a tether whose free end is at its anchor. It can be as long as its limit, but no longer.
 pub fn Tether.new(board: Board, anchor: Point, limit: Int? = none) -> Tether fails TetherRefusal {
+  spec is_negative = limit is some(most) and most < 0
+  claim fails == (is_negative or board.pegs.has(anchor))
+  claim if fails refusal {
+    match refusal {
+      :negative_limit => is_negative
+      :through_peg(hit) => not is_negative and hit == Collision { peg: anchor, segment: 0 }
+    }
+  }
+
+  claim if succeeds {
+    result.is_on(board) and result.limit == limit and result.history == [anchor]
+  }
+
   if limit is some(most) and most < 0 { fail :negative_limit }
   if records.first_peg_on(board.layout.sorted, anchor, anchor) is some(peg) {
     fail :through_peg(Collision { peg, segment: 0 })
@@ -56,13 +74,47 @@ pub fn Tether.new(board: Board, anchor: Point, limit: Int? = none) -> Tether fai
     limit,
     layout: board.layout,
     stretch: Stretch { sleeve: Sleeve(anchor) },
+    history: proof_only([anchor]),
+  }
+}
+
+pub spec fn Tether.is_on(self, board: Board) -> Bool { @layout == board.layout }
+
+// Whether a drive touches a peg.
+pub spec fn Tether.hits_a_peg(self, points: [Point]) -> Bool {
+  records.hits_a_peg(@layout.sorted.points, [@end] + points)
+}
+
+// Whether a refusal is true to the pegs. It names the first that the drive touches, unless the
+// tether has a limit and it blames that for an earlier segment.
+pub spec fn Tether.may_refuse_with(self, points: [Point], refusal: DriveRefusal) -> Bool {
+  match refusal {
+    :through_peg(hit) =>
+      records.is_refusal_for(@layout.sorted.points, [@end] + points, :through_peg(hit))
+    :too_long(segment) =>
+      @limit is not none and segment < points.size and not @hits_a_peg(points[..=segment])
   }
 }
 
 // Moves the free end straight to each point in turn. If any segment is refused, nothing changes.
 pub fn Tether.drive(edit self, points: [Point]) fails DriveRefusal {
+  claim if fails { identical(self, old self) }
+  claim if fails refusal { (old self).may_refuse_with(points, refusal) }
+  claim if succeeds {
+    not (old self).hits_a_peg(points) and @history == old @history + points
+  }
+
+  claim @layout == old @layout and @limit == old @limit
+
+  // Trying the drive first would have foretold how it went.
+  claim if (old self).try_drive(points) fails refusal { fails refusal }
+  claim if (old self).try_drive(points) returns forecast {
+    succeeds and identical(forecast, Forecast { length: @length(), peak: @peak() })
+  }
+
   @stretch = @stretch_after(points)
-  records.extend(edit @record, @layout.sorted, @end, points)
+  records.extend(edit @record, @layout.sorted, @history, @end, points)
+  @history = proof_only(@history + points)
   @end = points.last() else @end
 }
 
@@ -73,8 +125,13 @@ pub fn Tether.try_drive(self, points: [Point]) -> Forecast fails DriveRefusal {
 }
 
 fn Tether.stretch_after(self, points: [Point]) -> Stretch fails DriveRefusal {
+  claim if fails refusal { @may_refuse_with(points, refusal) } else { not @hits_a_peg(points) }
+
   var stretch = @stretch
   for segment, to in points {
+    invariant not @hits_a_peg(points[..segment])
+
+    proof records.going_on(@layout.sorted.points, [@end] + points[..segment], to)
     from = points.get(segment - 1) else @end
     if records.first_peg_on(@layout.sorted, from, to) is some(peg) {
       fail :through_peg(Collision { peg, segment })
@@ -101,3 +158,8 @@ pub fn Tether.peak(self) -> F64 { @stretch.peak }
 // Returns what tightening the anchor followed by every accepted drive would, and takes as long as
 // tightening does.
 pub fn Tether.taut_path(self) -> TautPath { @layout.taut_path(@anchor, @record, @end) }
+
+pub proof fn tether_is_its_history_tightened(tether: Tether, board: Board, path: [Point]) {
+  require tether.is_on(board) and tether.history == path
+  claim tether.taut_path() == board.tighten(path)
+}

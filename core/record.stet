@@ -65,28 +65,43 @@ pub fn reduced_record(pegs: SortedPegs, path: [Point]) -> List<Crossing> fails R
 
 // Returns the first peg that a segment runs into, if there is one.
 pub fn first_peg_on(pegs: SortedPegs, from: Point, to: Point) -> Point? {
+  claim is_first_on_segment(result, pegs.points, from, to)
+
   var unused = List<Crossing>()
   trace_segment(edit unused, pegs, from, to)
 }
 
-// Adds to a record the crossings of a path that goes on from `start`, and misses every peg.
-pub fn extend(edit record: List<Crossing>, pegs: SortedPegs, start: Point, points: [Point]) {
+// Brings the record of `path` up to date when the path goes on from its end, and misses every peg.
+pub fn extend(
+  edit record: List<Crossing>,
+  pegs: SortedPegs,
+  path: ProofOnly<List<Point>>,
+  end: Point,
+  points: [Point],
+) {
+  proved require path.last() == end and is_record_of(pegs.points, path, record)
+  proved require not hits_a_peg(pegs.points, [end] + points)
+  claim is_record_of(pegs.points, path + points, record)
+
   for at, to in points {
-    if trace_segment(edit record, pegs, points.get(at - 1) else start, to) is not none { never }
+    invariant is_record_of(pegs.points, path + points[..at], record)
+
+    from = points.get(at - 1) else end
+    prove ([end] + points)[at] == from and ([end] + points)[at + 1] == to
+    if trace_segment(edit record, pegs, from, to) is not none { never }
+    proof cancels_in_parts(
+      [],
+      path_crossings(pegs.points, path + points[..at]),
+      segment_crossings(pegs.points, from, to),
+    )
+    proof going_on(pegs.points, path + points[..at], to)
   }
 }
 
 // Adds a segment's crossings to the record. If the segment runs into a peg, this stops there and
 // returns that peg.
 fn trace_segment(edit record: List<Crossing>, pegs: SortedPegs, from: Point, to: Point) -> Point? {
-  claim if result is some(hit) {
-    pegs.points.has(hit)
-      and is_on_segment(hit, from, to)
-      and every peg in pegs.points { peg == hit or not is_on_segment(peg, from, hit) }
-  } else {
-    every peg in pegs.points { not is_on_segment(peg, from, to) }
-  }
-
+  claim is_first_on_segment(result, pegs.points, from, to)
   claim if result is none {
     record == canceled_onto(old record, segment_crossings(pegs.points, from, to))
   }

@@ -27,6 +27,22 @@ spec fn is_first_collision(pegs: [Point], path: [Point], hit: Collision) -> Bool
     and every peg in pegs { peg == hit.peg or not is_on_segment(peg, from, hit.peg) }
 }
 
+// Whether this is the first peg that a segment runs into, or none if it misses them all.
+pub spec fn is_first_on_segment(first: Point?, pegs: [Point], from: Point, to: Point) -> Bool {
+  if first is some(hit) {
+    pegs.has(hit)
+      and is_on_segment(hit, from, to)
+      and every peg in pegs { peg == hit or not is_on_segment(peg, from, hit) }
+  } else {
+    every peg in pegs { not is_on_segment(peg, from, to) }
+  }
+}
+
+// Whether a path misses every peg, and has this reduced record. The pegs have to be sorted.
+pub spec fn is_record_of(pegs: [Point], path: [Point], record: [Crossing]) -> Bool {
+  not hits_a_peg(pegs, path) and record == reduced(path_crossings(pegs, path))
+}
+
 // Every crossing that a path makes, in order. The pegs have to be sorted.
 pub spec fn path_crossings(pegs: [Point], path: [Point]) -> [Crossing] {
   claim every crossing in result { pegs.has(crossing.peg) }
@@ -80,6 +96,17 @@ spec fn followed_by(record: [Crossing], next: Crossing) -> [Crossing] {
   } else {
     record + [next]
   }
+}
+
+// What one more segment adds to a path's collisions and crossings.
+pub proof fn going_on(pegs: [Point], path: [Point], to: Point) {
+  require path.size > 0
+
+  spec from = path[path.size - 1]
+  claim hits_a_peg(pegs, path + [to])
+    == (hits_a_peg(pegs, path) or any peg in pegs { is_on_segment(peg, from, to) })
+  claim path_crossings(pegs, path + [to])
+    == path_crossings(pegs, path) + segment_crossings(pegs, from, to)
 }
 
 proof fn cancels_in_parts(record: [Crossing], a: [Crossing], b: [Crossing]) {

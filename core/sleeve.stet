@@ -7,7 +7,7 @@
 
 must not panic
 
-import ./geometry { Point, Side }
+import ./geometry { Point, Side, is_on_segment, signed_area }
 import ./pegs { SortedPegs }
 import ./polyline { Polyline }
 
@@ -27,6 +27,14 @@ pub fn Sleeve.new(start: Point) -> Sleeve {
 
 // Follows the path along its next segment, which has to miss every peg.
 pub fn Sleeve.follow(edit self, pegs: SortedPegs, from: Point, to: Point) {
+  proved require every peg in pegs.points { not is_on_segment(peg, from, to) }
+
+  prove every peg in pegs.points {
+    if from <= peg <= to or to <= peg <= from { signed_area(from, to, peg) != 0 }
+  } by {
+    geometry.segments_follow_the_order(peg, from, to)
+  }
+
   (from_gap, to_gap) = (pegs.count_before(from), pegs.count_before(to))
   if from_gap <= to_gap {
     for peg in pegs.points[from_gap..to_gap] { @pass(peg, peg.side_of(from, to) else never) }
