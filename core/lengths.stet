@@ -13,21 +13,22 @@ type Bounds { low: Nat, high: Nat }
 
 // Returns the float that's nearest to the length of the segments that join the points.
 pub fn of_path(path: [Point]) -> F64 {
-  // A second pass is only needed if the length is very close to a tie between two floats. The
-  // passes end, because either every segment has a whole length, and then the bounds are equal, or
-  // else the total is irrational, and so isn't a tie.
-  var scale = Nat.from_u64(1).shl(64)
-  loop {
-    if scaled_bounds(path, scale).nearest_float(scale) is some(length) { return length }
-    scale = scale.mul(scale)
-  }
+  narrow_until(path, (bounds, scale) => bounds.nearest_float(scale))
 }
 
-// Returns whether a path's true length is over the limit. The passes end as those of `of_path` do.
+// Returns whether a path's true length is over the limit.
 pub fn exceeds(path: [Point], limit: u64) -> Bool {
+  narrow_until(path, (bounds, scale) => bounds.exceeds(limit, scale))
+}
+
+// Bounds a path's length more and more closely, until that settles the answer.
+fn narrow_until<T: Plain>(path: [Point], answer_for: fn(Bounds, Nat) -> T?) -> T {
+  // A second pass is only needed if the length is very close to a limit, or to a tie between two
+  // floats. The passes end, because either every segment has a whole length, and then the bounds
+  // are equal, or else the total is irrational, and so is neither of those.
   var scale = Nat.from_u64(1).shl(64)
   loop {
-    if scaled_bounds(path, scale).exceeds(limit, scale) is some(is_over) { return is_over }
+    if answer_for(scaled_bounds(path, scale), scale) is some(answer) { return answer }
     scale = scale.mul(scale)
   }
 }

@@ -48,6 +48,8 @@ pub fn Polyline.goes_beyond(self, base: Polyline) -> Bool {
 // Removes the last segment for as long as it's unwanted, but keeps all of `base`, which this has to
 // have been made from. Beyond the base, every segment after an unwanted one has to be unwanted too.
 pub fn Polyline.cut_back(self, base: Polyline, is_unwanted: fn(Point, Point) -> Bool) -> Polyline {
+  claim terminates
+
   var last = @last
   while last.links is some(links) and last.is_cut(base, is_unwanted) {
     last = if links.shortcut.is_cut(base, is_unwanted) { links.shortcut } else { links.previous }
@@ -71,6 +73,8 @@ pub fn Polyline.exceeds(self, limit: u64) -> Bool {
 }
 
 fn Polyline.points(self) -> List<Point> {
+  claim terminates
+
   var corner = @last, points: List<Point> = [@last.point]
   while corner.links is some(links) {
     points.push(links.previous.point)
