@@ -131,7 +131,6 @@ fn Tether.stretch_after(self, points: [Point]) -> Stretch fails DriveRefusal {
   for segment, to in points {
     invariant not @hits_a_peg(points[..segment])
 
-    proof records.going_on(@layout.sorted.points, [@end] + points[..segment], to)
     from = points.get(segment - 1) else @end
     if records.first_peg_on(@layout.sorted, from, to) is some(peg) {
       fail :through_peg(Collision { peg, segment })

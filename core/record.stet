@@ -87,14 +87,12 @@ pub fn extend(
     invariant is_record_of(pegs.points, path + points[..at], record)
 
     from = points.get(at - 1) else end
-    prove ([end] + points)[at] == from and ([end] + points)[at + 1] == to
     if trace_segment(edit record, pegs, from, to) is not none { never }
     proof cancels_in_parts(
       [],
       path_crossings(pegs.points, path + points[..at]),
       segment_crossings(pegs.points, from, to),
     )
-    proof going_on(pegs.points, path + points[..at], to)
   }
 }
 

@@ -98,17 +98,6 @@ spec fn followed_by(record: [Crossing], next: Crossing) -> [Crossing] {
   }
 }
 
-// What one more segment adds to a path's collisions and crossings.
-pub proof fn going_on(pegs: [Point], path: [Point], to: Point) {
-  require path.size > 0
-
-  spec from = path[path.size - 1]
-  claim hits_a_peg(pegs, path + [to])
-    == (hits_a_peg(pegs, path) or any peg in pegs { is_on_segment(peg, from, to) })
-  claim path_crossings(pegs, path + [to])
-    == path_crossings(pegs, path) + segment_crossings(pegs, from, to)
-}
-
 proof fn cancels_in_parts(record: [Crossing], a: [Crossing], b: [Crossing]) {
   claim canceled_onto(record, a + b) == canceled_onto(canceled_onto(record, a), b)
 

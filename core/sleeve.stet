@@ -7,7 +7,7 @@
 
 must not panic
 
-import ./geometry { Point, Side, is_on_segment, signed_area }
+import ./geometry { Point, Side, is_on_segment }
 import ./pegs { SortedPegs }
 import ./polyline { Polyline }
 
@@ -29,20 +29,20 @@ pub fn Sleeve.new(start: Point) -> Sleeve {
 pub fn Sleeve.follow(edit self, pegs: SortedPegs, from: Point, to: Point) {
   proved require every peg in pegs.points { not is_on_segment(peg, from, to) }
 
-  prove every peg in pegs.points {
-    if from <= peg <= to or to <= peg <= from { signed_area(from, to, peg) != 0 }
-  } by {
-    geometry.segments_follow_the_order(peg, from, to)
-  }
-
   (from_gap, to_gap) = (pegs.count_before(from), pegs.count_before(to))
   if from_gap <= to_gap {
-    for peg in pegs.points[from_gap..to_gap] { @pass(peg, peg.side_of(from, to) else never) }
+    for peg in pegs.points[from_gap..to_gap] { @pass(peg, side_passed(peg, from, to)) }
   } else {
-    for peg in reverse pegs.points[to_gap..from_gap] {
-      @pass(peg, peg.side_of(from, to) else never)
-    }
+    for peg in reverse pegs.points[to_gap..from_gap] { @pass(peg, side_passed(peg, from, to)) }
   }
+}
+
+fn side_passed(peg: Point, from: Point, to: Point) -> Side {
+  proved require (from <= peg <= to or to <= peg <= from) and not is_on_segment(peg, from, to)
+
+  // A peg that's between the ends and in line with them would be on the segment.
+  proof geometry.segments_follow_the_order(peg, from, to)
+  peg.side_of(from, to) else never
 }
 
 // Returns the taut path from the start to `end`, which is where the last segment ended.
