@@ -24,6 +24,15 @@ test "a length that's too close to a tie for the tally still goes the right way"
   expect line.length() == 2.0.powi(63) + 2048.0
 }
 
+// Each length that the tally couldn't call would take time for every segment.
+test "the tally is enough to measure an ordinary path at each of its points" {
+  var line = Polyline(Point(0, 0))
+  for x in 1..=30_000 {
+    line = line.extended(Point(x, x % 2))
+    expect line.last.tally.nearest_float() is not none
+  }
+}
+
 test "cutting back stops at the last wanted segment, or at the base" {
   base_end = each(0, 1, 6, 7, 20)
   base = through(Point(0, 0), eastward(1, base_end))
