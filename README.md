@@ -1,7 +1,8 @@
 # taut
 
 A Stet package that pulls a path taut among pegs without letting it jump over any, and decides
-whether two paths pass the pegs in equivalent ways.
+whether two paths pass the pegs in equivalent ways. It can also drive a tether a step at a time,
+within a limit on its length.
 
 Add it to a project with `stet add DIR local/taut`, where DIR is this folder. The first time, that
 takes about half a minute, while Stet proves that the package can't panic.
@@ -69,9 +70,64 @@ segments among 10,000 pegs, whose record has 16 million crossings, in about 2 s.
 out on each call, in about 0.25 s for a million segments, or longer if it's almost exactly halfway
 between two floats.
 
+## Driving a tether
+A tether stays taut as its free end moves. It catches on pegs, wraps them, and lets them go when
+it's driven back.
+
+```stet
+import local/taut { Board, Point, Tether }
+
+fn main() {
+  board = Board([Point(3, 4)])
+  var tether = Tether(board, Point(0, 0), limit: 10)
+
+  // This would end at length 10, but the tether runs out on the way.
+  tether.drive([Point(0, 9), Point(6, 9), Point(6, 0)]) catch refusal {
+    Console.print("{refusal}")  // segment 1 of the drive needs more tether than the limit
+  }
+
+  closer = [Point(3, 5), Point(6, 0)]
+  Console.print("{tether.try_drive(closer).peak}")  // 10
+  Console.print("{tether.end}")  // (0, 0)
+
+  tether.drive(closer)
+  Console.print("{tether.length()}")  // 10
+  Console.print("{tether.taut_path().points()}")  // [(0, 0), (3, 4), (6, 0)]
+}
+```
+
+| Call | What it does |
+|-|-|
+| `Tether(board, anchor, limit)` | Makes a tether whose free end is at its anchor. The limit is optional |
+| `tether.drive(points)` | Moves the end straight to each point in turn |
+| `tether.try_drive(points)` | Fails as `drive` would, or returns a `Forecast { length, peak }`. It changes nothing |
+| `tether.anchor`, `.end`, `.limit` | Its anchor, its free end, and its limit or none |
+| `tether.length()` | Its taut length |
+| `tether.peak()` | Its greatest taut length at any moment so far |
+| `tether.taut_path()` | The `TautPath` from tightening its anchor followed by every accepted drive |
+
+Making a tether fails with `:negative_limit`, or else with `:through_peg` at segment 0 if the anchor
+is on a peg. A board serves any number of tethers, which share its pegs and may outlive it.
+
+A drive is refused at its first segment that does either of these, and then changes nothing.
+Segment 0 runs from the end to the first point.
+- `:through_peg(Collision { peg, segment })` names the first peg that the segment touches. This is
+  the one that's reported if a segment does both.
+- `:too_long(segment)` says that the taut length would at some moment be over the limit. Exactly the
+  limit is allowed, and the true length decides. `length()` and `peak()` are the nearest floats.
+
+A step, driven or tried, takes time for each peg that it passes north or south of, times a
+logarithm, however many contacts it makes or releases. That's about 1 microsecond, and 0.5 more for
+each of those pegs, so a slalom through 100,000 pegs takes about 0.13 s. The exception is a length
+that misses the limit, or a tie between two floats, by less than about 2^-128 for each contact. Then
+the whole taut path is measured. `taut_path()` takes as long as tightening does.
+
+A tether holds about 300 bytes for each time that its taut path passes north or south of a peg, and
+nothing for its steps.
+
 ## What's proved
-These hold for all pegs and paths. The claims are in taut.stet, and each file in parentheses defines
-their terms.
+These hold for all pegs, paths and drives. The claims are in taut.stet and tether.stet, and each
+file in parentheses defines their terms.
 - A path is refused exactly when it's empty or some part of it is on a peg. The refusal says which,
   and names the first peg that the path touches and the first segment that does
   (core/record_rules.stet).
@@ -86,6 +142,15 @@ their terms.
 - `turns` has one count for each peg that was given, in that order. It's how often the input, as seen
   from that peg, comes all the way round to the bearing where it started, less the turns that it
   takes back (core/turn_rules.stet).
+- Making a tether is refused exactly when the limit is negative or the anchor is on a peg, and the
+  refusal says which, in that order.
+- A tether's taut path, with its record, contacts and turns, equals the one from tightening its
+  anchor followed by all its accepted drives, however they were split.
+- No accepted drive touches a peg. A refusal for a peg names the first one that the drive touches,
+  and its segment. A refusal for length only comes from a tether with a limit, and from a segment
+  that touches no peg and follows none that does.
+- A refused drive changes nothing. Trying a drive gives the refusal that driving it would, or else
+  the same length and peak. It can't change the tether, since it only reads it.
 - Nothing in the package panics, so no integer overflows and no index is out of range. `record`,
   `are_equivalent` and `tighten` always finish. A call can still run out of memory.
 
@@ -100,9 +165,20 @@ are tested:
 Nothing is proved about the value of a length. It's tested to the last bit, with coordinates all over
 the range of Int, and at and next to ties between two floats. Nor is it proved that measuring
 finishes: it doubles its precision until the rounding is certain, and core/lengths.stet says why
-that has to happen. This is the one loop that `stet add` says "may not terminate".
+that has to happen. Comparing a length with a limit uses the same loop. `stet add` says that two
+loops "may not terminate", and the other one is proved to end.
+
+A tether's length and peak, and whether a drive fits its limit, are only tested. They come from a
+second, incremental funnel (core/sleeve.stet), which isn't proved to agree with tightening.
+- On random boards, including crowded and huge ones, the length after each drive is compared to the
+  last bit with that from tightening the whole history.
+- Refusals are compared with a slow model, and tried at the limit and about 2^-178 to either side.
+- A tether is only measured at the ends of segments. That rests on a third standard theorem, that
+  the taut length is convex along a segment that misses every peg. A test looks at moments between
+  the ends too.
 
 The tests also check the proofs' own definitions. They draw the rope with real arcs, add up turns as
 angles, and find the first collision by its distance.
 
-The times above were measured, and a script tightens paths of a million points.
+The times and memory above were measured. One script tightens paths of a million points, and another
+drives tethers among 100,000 pegs.

@@ -1,5 +1,5 @@
 // Pulls a path taut among pegs without letting it jump over any, and decides whether two paths pass
-// the pegs in equivalent ways.
+// the pegs in equivalent ways. A `Tether` keeps a path taut as its end is driven a step at a time.
 //
 // A path is a list of points, which are joined by straight segments. It's refused if it's empty, or
 // if any part of it is on a peg.
