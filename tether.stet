@@ -26,6 +26,17 @@ pub DriveRefusal is Shown {
   }
 }
 
+pub type LimitRefusal = negative_limit | below_length
+
+pub LimitRefusal is Shown {
+  fn text(self) -> Text {
+    match self {
+      :negative_limit => "the new limit is negative"
+      :below_length => "the tether is already longer than the new limit"
+    }
+  }
+}
+
 // The length and peak that a tether would have after a drive.
 pub data Forecast { length: F64, peak: F64 }
 
@@ -146,6 +157,17 @@ fn Tether.stretch_after(self, points: [Point]) -> Stretch fails DriveRefusal {
   }
 
   stretch
+}
+
+// Gives the tether a new limit, or none. This never moves it, so a limit that it's already longer
+// than is refused, and then nothing changes.
+pub fn Tether.set_limit(edit self, limit: Int?) fails LimitRefusal {
+  if limit is some(most) {
+    if most < 0 { fail :negative_limit }
+    if @stretch.sleeve.taut_to(@end).exceeds(u64(most)) { fail :below_length }
+  }
+
+  @limit = limit
 }
 
 // Returns the float that's nearest to the taut length.
