@@ -1,6 +1,6 @@
 // Drives tethers through random scenes, and compares them with tightening their whole history.
 import random { Rng }
-import taut { Board, Collision, DriveRefusal, Forecast, Point, Tether }
+import taut { Board, Collision, DriveRefusal, Forecast, LimitRefusal, Point, Tether }
 import ./model
 import ./scenes
 
@@ -118,6 +118,64 @@ test "a drive or a try is refused just when the model says, and changes nothing"
       expect tether.taut_path() == pulled and tether.end == pulled.end
       expect tether.length() == pulled.length() and tether.peak() == peak
       expect tether.peak() <= F64(limit)
+    }
+  }
+}
+
+// Many of these are next to the tether's length.
+fn draw_limit(edit rng: Rng, tether: Tether) -> Int? {
+  length = tether.length().to_int() else panic("a scene is small")
+  match rng.below(6) {
+    0 => none
+    1 => tether.limit
+    2 | 3 => length - 1 + rng.below(3)
+    else => rng.below(length + 20) - 2
+  }
+}
+
+fn expected_limit_refusal(board: Board, history: [Point], limit: Int?) -> LimitRefusal? {
+  most = try limit
+  if most < 0 { return :negative_limit }
+  if model.is_longer_than(board.tighten(history).points(), most) { :below_length } else { none }
+}
+
+test "a limit is set just when the model says, and later drives go by it" (seed: u64) {
+  var rng = random.new(~seed)
+  for scene in scenes.batch(seed).first_items(10) {
+    board = Board(scene.pegs)
+    var tether = Tether(board, scene.path[0]), limit: Int? = none
+    var history: List<Point> = [scene.path[0]], peak = 0.0
+    for drive in split(edit rng, scenes.scatter(edit rng, scene.reach, 60)) {
+      new_limit = draw_limit(edit rng, tether)
+      if expected_limit_refusal(board, history, new_limit) is some(refusal) {
+        expect tether.set_limit(new_limit) fails refusal
+      } else {
+        tether.set_limit(new_limit)
+        limit = new_limit
+      }
+
+      pulled = board.tighten(history)
+      expect tether.limit == limit and tether.taut_path() == pulled
+      expect tether.anchor == pulled.start and tether.end == pulled.end
+      expect tether.length() == pulled.length() and tether.peak() == peak
+
+      // Nothing in a scene comes near the largest limit, so that stands in for none.
+      if expected_refusal(board, history, limit else Int.max_value(), drive) is some(refusal) {
+        expect tether.try_drive(drive) fails refusal
+        expect tether.drive(drive) fails refusal
+      } else {
+        forecast = tether.try_drive(drive)
+        tether.drive(drive)
+        expect forecast == Forecast { length: tether.length(), peak: tether.peak() }
+        for point in drive {
+          history.push(point)
+          peak = max(peak, board.tighten(history).length())
+        }
+      }
+
+      if tether.limit is some(most) {
+        expect not model.is_longer_than(tether.taut_path().points(), most)
+      }
     }
   }
 }

@@ -62,8 +62,9 @@ test "a tether may be longer than any Int, unless it has a limit" {
   expect limited.drive([origin]) fails :too_long(0)
 }
 
-// Weaves a tether north and south of pegs, so that it ends up with these legs.
-fn fits(legs: [(Int, Int)], limit: Int) -> Bool {
+// Weaves a tether north and south of pegs. One more step, to the point that's returned, leaves it
+// with these legs.
+fn weave(legs: [(Int, Int)], limit: Int?) -> (Tether, Point) {
   var pegs = List<Point>(), end = origin
   for (across, up) in legs {
     if end != origin { pegs.push(end) }
@@ -75,7 +76,19 @@ fn fits(legs: [(Int, Int)], limit: Int) -> Bool {
     tether.drive([Point(peg.x, peg.y + if at % 2 == 0 { 1 } else { -1 })])
   }
 
+  (tether, end)
+}
+
+fn can_drive(legs: [(Int, Int)], limit: Int) -> Bool {
+  var (tether, end) = weave(legs, limit)
   tether.drive([end]) catch :too_long(0) { return false }
+  true
+}
+
+fn can_set_limit(legs: [(Int, Int)], limit: Int) -> Bool {
+  var (tether, end) = weave(legs, none)
+  tether.drive([end])
+  tether.set_limit(limit) catch :below_length { return false }
   true
 }
 
@@ -86,9 +99,11 @@ test "a length that's next to the limit goes the right way" {
 
   // This is short of 2m by about 2^-179.
   under = [(m, 1), down]
-  expect fits(under, 2 * m) and not fits(under, 2 * m - 1)
+  expect can_drive(under, 2 * m) and not can_drive(under, 2 * m - 1)
+  expect can_set_limit(under, 2 * m) and not can_set_limit(under, 2 * m - 1)
 
   // This is over 4m by about 2^-178.
   over = [(m - 1, 1), down, (m + 1, 1), down]
-  expect fits(over, 4 * m + 1) and not fits(over, 4 * m)
+  expect can_drive(over, 4 * m + 1) and not can_drive(over, 4 * m)
+  expect can_set_limit(over, 4 * m + 1) and not can_set_limit(over, 4 * m)
 }
