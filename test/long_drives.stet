@@ -1,5 +1,5 @@
-// Drives tethers a step at a time among 100,000 pegs. A step that took time for every contact, peg
-// or earlier step would keep these from finishing.
+// Drives tethers a step at a time among 100,000 pegs. A step or a change of limit that took time
+// for every contact, peg or earlier step would keep these from finishing.
 import taut { Board, Point, Tether }
 
 const count = 100_000
@@ -44,15 +44,35 @@ fn whole_row_is_caught_and_released() -> Bool {
 }
 
 // The legs aren't whole, so the length and the limit are always compared with some uncertainty.
-fn zigzag_is_measured() -> Bool {
+fn zigzag() -> Tether {
   board = Board(List.filled_by(count, at => Point(at + 1, (at + 1) % 2)))
   var tether = Tether(board, origin, 2 * count)
   for at, peg in board.pegs {
     tether.drive([Point(peg.x, if at % 2 == 0 { 2 } else { -1 })])
   }
 
+  tether
+}
+
+fn zigzag_is_measured() -> Bool {
+  var tether = zigzag()
   for step in 1..=count { tether.drive([Point(count + step % 1000 + 1, step / 1000)]) }
   tether.length() == tether.taut_path().length()
+}
+
+fn limit_follows_the_zigzag() -> Bool {
+  var tether = zigzag()
+  for step in 1..=count {
+    tether.set_limit(none)
+    tether.drive([Point(count + step, 0)])
+    least = tether.length().ceil().to_int() else return false
+    tether.set_limit(least + 1)
+    tether.set_limit(least)
+    tether.set_limit(least - 1) catch :below_length {}
+    if tether.limit != least { return false }
+  }
+
+  tether.taut_path().contacts.size == count
 }
 
 fn coil_is_wound_and_dropped() -> Bool {
@@ -75,6 +95,7 @@ fn main() {
   if not slalom_there_and_back() { fail WrongAnswer { scene: "slalom" } }
   if not whole_row_is_caught_and_released() { fail WrongAnswer { scene: "whole row" } }
   if not zigzag_is_measured() { fail WrongAnswer { scene: "zigzag" } }
+  if not limit_follows_the_zigzag() { fail WrongAnswer { scene: "changing limit" } }
   if not coil_is_wound_and_dropped() { fail WrongAnswer { scene: "coil" } }
   if not board_is_shared() { fail WrongAnswer { scene: "shared board" } }
 }
