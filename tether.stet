@@ -55,6 +55,11 @@ pub type Tether {
   claim records.is_record_of(@layout.sorted.points, @history, @record)
   claim if @limit is some(most) { most >= 0 }
 
+  // No drive or change of limit takes a tether over its limit.
+  claim every pub method {
+    if (old self).fits(old @limit) { @fits(@limit) }
+  }
+
 // All that's needed to measure a tether as it's driven on. Copying it takes constant time, so a
 // drive is worked out on a copy, which only replaces the tether's own if it's accepted.
 type Stretch { sleeve: Sleeve, length: F64 = 0.0, peak: F64 = 0.0 }
@@ -90,6 +95,12 @@ pub fn Tether.new(board: Board, anchor: Point, limit: Int? = none) -> Tether fai
 }
 
 pub spec fn Tether.is_on(self, board: Board) -> Bool { @layout == board.layout }
+
+// Whether the tether is within a limit, by its own exact measure of its length.
+pub spec fn Tether.fits(self, limit: Int?) -> Bool {
+  most = limit else return true
+  most >= 0 and not @stretch.sleeve.taut_to(@end).exceeds(u64(most))
+}
 
 // Whether a drive touches a peg.
 pub spec fn Tether.hits_a_peg(self, points: [Point]) -> Bool {
@@ -162,6 +173,17 @@ fn Tether.stretch_after(self, points: [Point]) -> Stretch fails DriveRefusal {
 // Gives the tether a new limit, or none. This never moves it, so a limit that it's already longer
 // than is refused, and then nothing changes.
 pub fn Tether.set_limit(edit self, limit: Int?) fails LimitRefusal {
+  spec is_negative = limit is some(most) and most < 0
+  claim succeeds == (old self).fits(limit)
+  claim if fails refusal { (refusal == :negative_limit) == is_negative }
+  claim if fails { identical(self, old self) }
+  claim if succeeds { identical(self, Tether { ..old self, limit }) }
+
+  // The tether hasn't moved.
+  claim @anchor == old @anchor and @end == old @end and @history == old @history
+  claim @taut_path() == (old self).taut_path()
+  claim identical(@length(), (old self).length()) and identical(@peak(), (old self).peak())
+
   if limit is some(most) {
     if most < 0 { fail :negative_limit }
     if @stretch.sleeve.taut_to(@end).exceeds(u64(most)) { fail :below_length }
