@@ -2,7 +2,7 @@
 
 A Stet package that pulls a path taut among pegs without letting it jump over any, and decides
 whether two paths pass the pegs in equivalent ways. It can also drive a tether a step at a time,
-within a limit on its length.
+within a limit on its length that can change during the job.
 
 Add it to a project with `stet add DIR local/taut`, where DIR is this folder. The first time, that
 takes about half a minute, while Stet proves that the package can't panic.
@@ -93,6 +93,19 @@ fn main() {
   tether.drive(closer)
   Console.print("{tether.length()}")  // 10
   Console.print("{tether.taut_path().points()}")  // [(0, 0), (3, 4), (6, 0)]
+
+  // Let out more for a far corner.
+  tether.set_limit(15)
+  tether.drive([Point(9, -4)])
+
+  // A lower limit doesn't reel the tether in, so it has to be driven back first.
+  tether.set_limit(10) catch refusal {
+    Console.print("{refusal}")  // the tether is already longer than the new limit
+  }
+
+  tether.drive([Point(6, 0)])
+  tether.set_limit(10)
+  Console.print("{tether.peak()}")  // 15
 }
 ```
 
@@ -101,6 +114,7 @@ fn main() {
 | `Tether(board, anchor, limit)` | Makes a tether whose free end is at its anchor. The limit is optional |
 | `tether.drive(points)` | Moves the end straight to each point in turn |
 | `tether.try_drive(points)` | Fails as `drive` would, or returns a `Forecast { length, peak }`. It changes nothing |
+| `tether.set_limit(limit)` | Sets the limit for later drives, or takes it off if it's `none`. It never moves the tether |
 | `tether.anchor`, `.end`, `.limit` | Its anchor, its free end, and its limit or none |
 | `tether.length()` | Its taut length |
 | `tether.peak()` | Its greatest taut length at any moment so far |
@@ -116,11 +130,17 @@ Segment 0 runs from the end to the first point.
 - `:too_long(segment)` says that the taut length would at some moment be over the limit. Exactly the
   limit is allowed, and the true length decides. `length()` and `peak()` are the nearest floats.
 
+A new limit is refused with `:negative_limit`, or else with `:below_length` if the tether is already
+longer than it, and then nothing changes. Here too the true length decides, and may equal the limit.
+The peak covers the whole time since the tether was made, so it can be over a limit that's set later.
+
 A step, driven or tried, takes time for each peg that it passes north or south of, times a
 logarithm, however many contacts it makes or releases. That's about 1 microsecond, and 0.5 more for
 each of those pegs, so a slalom through 100,000 pegs takes about 0.13 s. The exception is a length
 that misses the limit, or a tie between two floats, by less than about 2^-128 for each contact. Then
 the whole taut path is measured. `taut_path()` takes as long as tightening does.
+
+Setting a limit takes no longer than a step that passes no peg, with the same exception.
 
 A tether holds about 300 bytes for each time that its taut path passes north or south of a peg, and
 nothing for its steps.
@@ -151,6 +171,12 @@ file in parentheses defines their terms.
   that touches no peg and follows none that does.
 - A refused drive changes nothing. Trying a drive gives the refusal that driving it would, or else
   the same length and peak. It can't change the tether, since it only reads it.
+- Setting a limit changes nothing but the limit, which then reads as it was given. The anchor, end,
+  taut path, length and peak stay as they were. A refused change leaves the limit alone too.
+- Taking the limit off is always accepted. A new limit is refused exactly when it's negative or the
+  tether measures longer than it, and the refusal says which, in that order.
+- A tether that measures within its limit still does after any drive or change of limit. That this
+  measure is the true length, and so starts at 0, is only tested.
 - Nothing in the package panics, so no integer overflows and no index is out of range. `record`,
   `are_equivalent` and `tighten` always finish. A call can still run out of memory.
 
@@ -168,11 +194,13 @@ finishes: it doubles its precision until the rounding is certain, and core/lengt
 that has to happen. Comparing a length with a limit uses the same loop. `stet add` says that two
 loops "may not terminate", and the other one is proved to end.
 
-A tether's length and peak, and whether a drive fits its limit, are only tested. They come from a
-second, incremental funnel (core/sleeve.stet), which isn't proved to agree with tightening.
+A tether's length and peak, and so whether a drive or a new limit really fits, are only tested. They
+come from a second, incremental funnel (core/sleeve.stet), which isn't proved to agree with
+tightening.
 - On random boards, including crowded and huge ones, the length after each drive is compared to the
   last bit with that from tightening the whole history.
-- Refusals are compared with a slow model, and tried at the limit and about 2^-178 to either side.
+- Refusals of drives and of new limits are compared with a slow model, and tried at the limit and
+  about 2^-178 to either side.
 - A tether is only measured at the ends of segments. That rests on a third standard theorem, that
   the taut length is convex along a segment that misses every peg. A test looks at moments between
   the ends too.
@@ -181,4 +209,4 @@ The tests also check the proofs' own definitions. They draw the rope with real a
 angles, and find the first collision by its distance.
 
 The times and memory above were measured. One script tightens paths of a million points, and another
-drives tethers among 100,000 pegs.
+drives tethers and changes their limits among 100,000 pegs.
