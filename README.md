@@ -151,8 +151,8 @@ file in parentheses defines their terms.
 - A path is refused exactly when it's empty or some part of it is on a peg. The refusal says which,
   and names the first peg that the path touches and the first segment that does
   (core/record_rules.stet).
-- The record is the path's crossings in order, with neighbors that undo each other canceled until
-  there are none (core/record_rules.stet).
+- The record lists the path's crossings of the pegs' rays, in order. Neighbors that undo each other
+  are canceled until no such pair is left (core/record_rules.stet).
 - `are_equivalent` is true exactly when the ends and the records match, and exactly when the two
   paths tighten to equal results. If both are refused, it gives the first one's refusal.
 - Tightening keeps both ends, and every corner between them is a peg.
@@ -167,18 +167,20 @@ file in parentheses defines their terms.
 - A tether's taut path, with its record, contacts and turns, equals the one from tightening its
   anchor followed by all its accepted drives, however they were split.
 - No accepted drive touches a peg. A refusal for a peg names the first one that the drive touches,
-  and its segment. A refusal for length only comes from a tether with a limit, and from a segment
-  that touches no peg and follows none that does.
+  and its segment. A drive is only refused for length if the tether has a limit, and the drive has
+  touched no peg by the end of that segment.
 - A refused drive changes nothing. Trying a drive gives the refusal that driving it would, or else
   the same length and peak. It can't change the tether, since it only reads it.
 - Setting a limit changes nothing but the limit, which then reads as it was given. The anchor, end,
   taut path, length and peak stay as they were. A refused change leaves the limit alone too.
-- Taking the limit off is always accepted. A new limit is refused exactly when it's negative or the
-  tether measures longer than it, and the refusal says which, in that order.
-- A tether that measures within its limit still does after any drive or change of limit. That this
-  measure is the true length, and so starts at 0, is only tested.
+- Taking the limit off is always accepted, and a negative limit is always refused as negative.
+- A tether never gets longer than its limit, but only part of that rule is proved. The tether keeps
+  its own measure of its length, which isn't the rounded `length()`. If that measure is within the
+  limit, it still is once any drive or change of limit is over. A new limit of 0 or more is refused
+  exactly when that measure is over it. The rest is only tested, as the next section says.
 - Nothing in the package panics, so no integer overflows and no index is out of range. `record`,
-  `are_equivalent` and `tighten` always finish. A call can still run out of memory.
+  `are_equivalent` and `tighten` always finish. That isn't proved of a call that measures a length,
+  as `drive`, `try_drive` and `set_limit` do. Any call can still run out of memory.
 
 ## What's only tested
 The proofs stop at crossings. Two standard theorems lead on from there, and aren't proved here. Both
@@ -194,9 +196,10 @@ finishes: it doubles its precision until the rounding is certain, and core/lengt
 that has to happen. Comparing a length with a limit uses the same loop. `stet add` says that two
 loops "may not terminate", and the other one is proved to end.
 
-A tether's length and peak, and so whether a drive or a new limit really fits, are only tested. They
-come from a second, incremental funnel (core/sleeve.stet), which isn't proved to agree with
-tightening.
+A tether measures itself a step at a time (core/sleeve.stet), by code that isn't proved to agree with
+tightening. So it's only tested that its own measure is the true length, and that `length()` and
+`peak()` are right. It's also only tested that a drive is refused if it would go over the limit
+partway, and that one which fits is never refused for length.
 - On random boards, including crowded and huge ones, the length after each drive is compared to the
   last bit with that from tightening the whole history.
 - Refusals of drives and of new limits are compared with a slow model, and tried at the limit and
