@@ -53,6 +53,13 @@ test "a length that's over the limit is refused, though it rounds to the limit" 
   expect tether.drive([Point(limit, 1)]) fails :too_long(0)
 }
 
+test "a length that's at the limit is accepted, though it rounds to more" {
+  var tether = Tether(Board([]), origin, 9_007_199_254_740_995)
+  tether.drive([Point(9_007_199_254_740_995, 0)])
+  expect tether.length() == 9_007_199_254_740_996.0 and tether.peak() == 9_007_199_254_740_996.0
+  expect tether.drive([Point(9_007_199_254_740_996, 0)]) fails :too_long(0)
+}
+
 test "a tether may be longer than any Int, unless it has a limit" {
   (west, east) = (Point(Int.min_value(), 0), Point(Int.max_value(), 0))
   var free = Tether(Board([]), west), limited = Tether(Board([]), west, Int.max_value())

@@ -27,6 +27,18 @@ test "the limit can be lowered below the peak, which stays" {
   expect tether.end == Point(0, 2)
 }
 
+test "after a lower limit is refused, the old one still governs drives" {
+  var tether = Tether(Board([post]), origin, 20)
+  tether.drive([Point(0, 9)])
+  expect tether.set_limit(5) fails :below_length
+  expect tether.limit == 20
+  tether.drive([Point(0, 15)])
+
+  tether.drive([Point(0, 5)])
+  tether.set_limit(5)
+  expect tether.limit == 5 and tether.length() == 5.0 and tether.peak() == 15.0
+}
+
 test "a tether that had no limit can be given one" {
   var tether = Tether(Board([post]), origin)
   tether.drive(points([(3, 5), (4, 4)]))
@@ -70,6 +82,19 @@ test "a new limit doesn't affect another tether on the board" {
   expect second.limit == 0
 }
 
+test "a copy of a tether starts with its limit, and then has its own" {
+  var first = Tether(Board([post]), origin, 10)
+  first.drive(points([(3, 5), (6, 0)]))
+  var copied = copy first
+  expect copied.limit == 10 and copied.length() == 10.0 and copied.peak() == 10.0
+
+  copied.set_limit(15)
+  copied.drive([Point(9, -4)])
+  expect copied.length() == 15.0 and copied.peak() == 15.0
+  expect first.limit == 10 and first.length() == 10.0 and first.peak() == 10.0
+  expect first.drive([Point(9, -4)]) fails :too_long(0)
+}
+
 test "a limit may equal the taut length, but not be below it" {
   limit: Int? = each(20, none)
   var tether = Tether(Board([post]), origin, limit)
@@ -103,6 +128,14 @@ test "a limit that's below the length is refused, though the length rounds to it
   tether.drive([Point(limit, 0)])
   tether.set_limit(limit)
   expect tether.set_limit(limit - 1) fails :below_length
+}
+
+test "rounding the length up doesn't always give a limit that's accepted" {
+  var tether = Tether(Board([]), origin)
+  tether.drive([Point(100_000_000, 1)])
+  expect tether.length() == 100_000_000.0
+  expect tether.set_limit(100_000_000) fails :below_length
+  expect tether.set_limit(100_000_001) succeeds
 }
 
 test "a limit's refusals explain themselves" {

@@ -1,5 +1,5 @@
 import taut { Board, Collision, DriveRefusal, Point, Tether, TetherRefusal }
-import ./helpers { clockwise, on_right, points }
+import ./helpers { clockwise, counterclockwise, on_left, on_right, points }
 
 const origin = Point(0, 0)
 const post = Point(3, 4)
@@ -38,6 +38,26 @@ test "a tether wraps a peg, and unwraps it" {
   expect unwound.contacts == [on_right(3, 4)] and unwound.turns == [-1]
 }
 
+test "a tether wraps a peg that's given twice as it would one" {
+  var tether = Tether(Board([post, Point(9, 9), post]), origin)
+  for _ in 0..3 { tether.drive(points([(3, 5), (4, 4), (3, 3), (2, 4)])) }
+  expect tether.length() == 6.0 and tether.peak() == 6.0
+  wound = tether.taut_path()
+  expect wound.record == List.filled(3, clockwise(3, 4))
+  expect wound.contacts == [on_right(3, 4, 2)] and wound.turns == [-3, 0, -3]
+}
+
+test "a distant peg is in a tether's record, though it's never touched" {
+  var tether = Tether(Board(points([(1, 0), (5, 0), (3, -1000)])), origin)
+  tether.drive(points([(0, 1), (6, 1), (6, -1), (0, -1), (0, 0)]))
+  lap = tether.taut_path()
+  expect lap.record
+    == [clockwise(1, 0), clockwise(3, -1000), clockwise(5, 0), counterclockwise(3, -1000)]
+  expect lap.contacts == [on_right(1, 0), on_right(5, 0), on_right(1, 0)]
+  expect lap.turns == [-1, -1, 0]
+  expect tether.length() == 10.0 and tether.peak() == 10.099019513592784
+}
+
 test "a tether grazes pegs in line, comes off them and catches on them again" {
   var tether = Tether(Board(points([(2, 0), (4, 0)])), origin, 6)
   both = points([(2, 0), (4, 0)]).map(peg => on_right(peg.x, peg.y))
@@ -61,6 +81,20 @@ test "a drive through a peg is refused whole" {
 
   expect tether.end == Point(6, 0) and tether.taut_path() == before
   expect tether.length() == 10.0 and tether.peak() == 10.0
+}
+
+test "a tether that lies straight along pegs can't be driven back through them" {
+  var tether = Tether(Board(points([(0, 2), (0, 4), (0, 6)])), origin)
+  tether.drive(points([(1, 2), (-1, 4), (1, 6), (0, 8)]))
+  before = tether.taut_path()
+  expect before.contacts == [on_left(0, 2), on_right(0, 4), on_left(0, 6)]
+  expect tether.length() == 8.0 and tether.peak() == 8.0
+
+  hit = Collision { peg: Point(0, 6), segment: 0 }
+  expect tether.try_drive([origin]) fails :through_peg(hit)
+  expect tether.drive([origin]) fails :through_peg(hit)
+  expect tether.end == Point(0, 8) and tether.taut_path() == before
+  expect tether.length() == 8.0 and tether.peak() == 8.0
 }
 
 test "an anchor can't be on a peg" {
