@@ -45,8 +45,16 @@ pub type Tether {
   pub readonly end: Point,
   pub readonly limit: Int?,
   layout: Frozen<Layout>,
+
+  // Both of these remember the pegs that the tether has passed, and neither can do the other's job.
+  // The record is proved to give the right taut path, but that takes as long as tightening, which
+  // is too slow for every step. The sleeve gives the length in logarithmic time, but it's only
+  // tested, and it doesn't work out wraps or turns.
   record: List<Crossing> = [],
-  stretch: Stretch,
+  sleeve: Sleeve,
+
+  // The length and peak now, which are what was forecast for the last accepted drive.
+  reading: Forecast = Forecast { length: 0.0, peak: 0.0 },
 
   // The anchor, followed by every accepted drive. This is only for the claims, and takes no memory.
   pub readonly history: ProofOnly<List<Point>>,
@@ -60,9 +68,10 @@ pub type Tether {
     if (old self).fits(old @limit) { @fits(@limit) }
   }
 
-// All that's needed to measure a tether as it's driven on. Copying it takes constant time, so a
-// drive is worked out on a copy, which only replaces the tether's own if it's accepted.
-type Stretch { sleeve: Sleeve, length: F64 = 0.0, peak: F64 = 0.0 }
+// An accepted drive that hasn't been made yet. It's worked out apart from the tether, so a refusal
+// or a try has nothing to undo. A sleeve can be copied in constant time and a record can't, so this
+// has the whole new sleeve, but the record of the drive alone.
+type Plan { drive_record: List<Crossing> = [], sleeve: Sleeve, forecast: Forecast }
 
 // Makes a tether whose free end is at its anchor. It can be as long as its limit, but no longer.
 pub fn Tether.new(board: Board, anchor: Point, limit: Int? = none) -> Tether fails TetherRefusal {
@@ -80,16 +89,14 @@ pub fn Tether.new(board: Board, anchor: Point, limit: Int? = none) -> Tether fai
   }
 
   if limit is some(most) and most < 0 { fail :negative_limit }
-  if records.first_peg_on(board.layout.sorted, anchor, anchor) is some(peg) {
-    fail :through_peg(Collision { peg, segment: 0 })
-  }
+  if board.layout.sorted.has(anchor) { fail :through_peg(Collision { peg: anchor, segment: 0 }) }
 
   Tether {
     anchor,
     end: anchor,
     limit,
     layout: board.layout,
-    stretch: Stretch { sleeve: Sleeve(anchor) },
+    sleeve: Sleeve(anchor),
     history: proof_only([anchor]),
   }
 }
@@ -99,7 +106,7 @@ pub spec fn Tether.is_on(self, board: Board) -> Bool { @layout == board.layout }
 // Whether the tether is within a limit, by its own exact measure of its length.
 pub spec fn Tether.fits(self, limit: Int?) -> Bool {
   most = limit else return true
-  most >= 0 and not @stretch.sleeve.taut_to(@end).exceeds(u64(most))
+  most >= 0 and not @sleeve.taut_to(@end).exceeds(u64(most))
 }
 
 // Whether a drive touches a peg.
@@ -134,40 +141,54 @@ pub fn Tether.drive(edit self, points: [Point]) fails DriveRefusal {
     succeeds and identical(forecast, Forecast { length: @length(), peak: @peak() })
   }
 
-  @stretch = @stretch_after(points)
-  records.extend(edit @record, @layout.sorted, @history, @end, points)
+  plan = @plan(points)
+  records.join(edit @record, plan.drive_record)
+  @sleeve = plan.sleeve
+  @reading = plan.forecast
   @history = proof_only(@history + points)
   @end = points.last() else @end
 }
 
 // Fails as `drive` would, or else returns what the tether would then measure.
 pub fn Tether.try_drive(self, points: [Point]) -> Forecast fails DriveRefusal {
-  stretch = @stretch_after(points)
-  Forecast { length: stretch.length, peak: stretch.peak }
+  @plan(points).forecast
 }
 
-fn Tether.stretch_after(self, points: [Point]) -> Stretch fails DriveRefusal {
+fn Tether.plan(self, points: [Point]) -> Plan fails DriveRefusal {
   claim if fails refusal { @may_refuse_with(points, refusal) } else { not @hits_a_peg(points) }
+  claim if succeeds { @joins_up(result.drive_record, points) }
 
-  var stretch = @stretch
+  var plan = Plan { sleeve: @sleeve, forecast: @reading }
   for segment, to in points {
-    invariant not @hits_a_peg(points[..segment])
+    invariant not @hits_a_peg(points[..segment]) and @joins_up(plan.drive_record, points[..segment])
 
+    spec driven = @history + points[..segment]
+    proof records.joining_after_a_segment(
+      @layout.sorted.points, driven, @record, plan.drive_record, to,
+    )
+
+    // This goes first, since it's much quicker than the sleeve to reach a peg that's in the way.
     from = points.get(segment - 1) else @end
-    if records.first_peg_on(@layout.sorted, from, to) is some(peg) {
-      fail :through_peg(Collision { peg, segment })
+    records.add_segment(edit plan.drive_record, @layout.sorted, from, to) catch blocked {
+      fail :through_peg(Collision { peg: blocked.peg, segment })
     }
 
     // Along a segment that misses every peg, the taut length is a convex function of the distance
     // driven. So it's greatest at one of the ends, and the start has been measured already.
-    stretch.sleeve.follow(@layout.sorted, from, to)
-    line = stretch.sleeve.taut_to(to)
+    plan.sleeve.follow(@layout.sorted, from, to)
+    line = plan.sleeve.taut_to(to)
     if @limit is some(most) and line.exceeds(u64(most)) { fail :too_long(segment) }
-    stretch.length = line.length()
-    stretch.peak = max(stretch.peak, stretch.length)
+    length = line.length()
+    plan.forecast = Forecast { length, peak: max(plan.forecast.peak, length) }
   }
 
-  stretch
+  plan
+}
+
+// Whether joining a drive's record to the tether's gives the record of its history and that drive.
+spec fn Tether.joins_up(self, drive_record: [Crossing], points: [Point]) -> Bool {
+  joined = records.canceled_onto(@record, drive_record)
+  records.is_record_of(@layout.sorted.points, @history + points, joined)
 }
 
 // Gives the tether a new limit, or none. This never moves it, so a limit that it's already longer
@@ -186,17 +207,17 @@ pub fn Tether.set_limit(edit self, limit: Int?) fails LimitRefusal {
 
   if limit is some(most) {
     if most < 0 { fail :negative_limit }
-    if @stretch.sleeve.taut_to(@end).exceeds(u64(most)) { fail :below_length }
+    if @sleeve.taut_to(@end).exceeds(u64(most)) { fail :below_length }
   }
 
   @limit = limit
 }
 
 // Returns the float that's nearest to the taut length.
-pub fn Tether.length(self) -> F64 { @stretch.length }
+pub fn Tether.length(self) -> F64 { @reading.length }
 
 // Returns the float that's nearest to the greatest taut length at any moment so far.
-pub fn Tether.peak(self) -> F64 { @stretch.peak }
+pub fn Tether.peak(self) -> F64 { @reading.peak }
 
 // Returns what tightening the anchor followed by every accepted drive would, and takes as long as
 // tightening does.

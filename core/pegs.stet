@@ -18,6 +18,12 @@ pub fn SortedPegs.new(pegs: [Point]) -> SortedPegs {
   SortedPegs { points }
 }
 
+pub fn SortedPegs.has(self, point: Point) -> Bool {
+  claim result == @points.has(point)
+
+  @points.get(@count_before(point)) == point
+}
+
 // Returns how many pegs come before a point, in the order of points.
 pub fn SortedPegs.count_before(self, point: Point) -> Size {
   claim result <= @points.size

@@ -34,6 +34,9 @@ pub Refusal is Shown {
   }
 }
 
+// The first peg that a segment runs into.
+pub data Blocked { peg: Point }
+
 pub fn reduced_record(pegs: SortedPegs, path: [Point]) -> List<Crossing> fails Refusal {
   claim fails == (path.size == 0 or hits_a_peg(pegs.points, path))
   claim if fails refusal { is_refusal_for(pegs.points, path, refusal) }
@@ -48,8 +51,8 @@ pub fn reduced_record(pegs: SortedPegs, path: [Point]) -> List<Crossing> fails R
     invariant record == reduced(path_crossings(pegs.points, path[..at]))
     invariant from == path[max(at - 1, 0)]
 
-    if trace_segment(edit record, pegs, from, to) is some(peg) {
-      fail :through_peg(Collision { peg, segment: max(at - 1, 0) })
+    add_segment(edit record, pegs, from, to) catch blocked {
+      fail :through_peg(Collision { peg: blocked.peg, segment: max(at - 1, 0) })
     }
 
     proof cancels_in_parts(
@@ -63,44 +66,13 @@ pub fn reduced_record(pegs: SortedPegs, path: [Point]) -> List<Crossing> fails R
   record
 }
 
-// Returns the first peg that a segment runs into, if there is one.
-pub fn first_peg_on(pegs: SortedPegs, from: Point, to: Point) -> Point? {
-  claim is_first_on_segment(result, pegs.points, from, to)
-
-  var unused = List<Crossing>()
-  trace_segment(edit unused, pegs, from, to)
-}
-
-// Brings the record of `path` up to date when the path goes on from its end, and misses every peg.
-pub fn extend(
-  edit record: List<Crossing>,
-  pegs: SortedPegs,
-  path: ProofOnly<List<Point>>,
-  end: Point,
-  points: [Point],
-) {
-  proved require path.last() == end and is_record_of(pegs.points, path, record)
-  proved require not hits_a_peg(pegs.points, [end] + points)
-  claim is_record_of(pegs.points, path + points, record)
-
-  for at, to in points {
-    invariant is_record_of(pegs.points, path + points[..at], record)
-
-    from = points.get(at - 1) else end
-    if trace_segment(edit record, pegs, from, to) is not none { never }
-    proof cancels_in_parts(
-      [],
-      path_crossings(pegs.points, path + points[..at]),
-      segment_crossings(pegs.points, from, to),
-    )
-  }
-}
-
-// Adds a segment's crossings to the record. If the segment runs into a peg, this stops there and
-// returns that peg.
-fn trace_segment(edit record: List<Crossing>, pegs: SortedPegs, from: Point, to: Point) -> Point? {
-  claim is_first_on_segment(result, pegs.points, from, to)
-  claim if result is none {
+// Adds a segment's crossings to a record. If the segment runs into a peg, this fails, having added
+// only those before the peg.
+pub fn add_segment(edit record: List<Crossing>, pegs: SortedPegs, from: Point, to: Point)
+    fails Blocked {
+  claim fails == any peg in pegs.points { is_on_segment(peg, from, to) }
+  claim if fails blocked { is_first_on_segment(blocked.peg, pegs.points, from, to) }
+  claim if succeeds {
     record == canceled_onto(old record, segment_crossings(pegs.points, from, to))
   }
 
@@ -128,7 +100,7 @@ fn trace_segment(edit record: List<Crossing>, pegs: SortedPegs, from: Point, to:
       invariant record == canceled_onto(old record, eastward(pegs.points[..at], from, to))
 
       peg = pegs.points[at]
-      side = peg.side_of(from, to) else return peg
+      side = peg.side_of(from, to) else fail Blocked { peg }
       if side == :right {
         push_or_cancel(edit record, Crossing { peg, direction: :clockwise })
       }
@@ -140,14 +112,23 @@ fn trace_segment(edit record: List<Crossing>, pegs: SortedPegs, from: Point, to:
       invariant record == canceled_onto(old record, westward(pegs.points[at..], from, to))
 
       peg = pegs.points[at]
-      side = peg.side_of(from, to) else return peg
+      side = peg.side_of(from, to) else fail Blocked { peg }
       if side == :left {
         push_or_cancel(edit record, Crossing { peg, direction: :counterclockwise })
       }
     }
   }
+}
 
-  none
+// Adds the record of a path that goes on from where the first one ended.
+pub fn join(edit record: List<Crossing>, later: [Crossing]) {
+  claim record == canceled_onto(old record, later)
+
+  for at, crossing in later {
+    invariant record == canceled_onto(old record, later[..at])
+
+    push_or_cancel(edit record, crossing)
+  }
 }
 
 fn push_or_cancel(edit record: List<Crossing>, next: Crossing) {

@@ -27,15 +27,11 @@ spec fn is_first_collision(pegs: [Point], path: [Point], hit: Collision) -> Bool
     and every peg in pegs { peg == hit.peg or not is_on_segment(peg, from, hit.peg) }
 }
 
-// Whether this is the first peg that a segment runs into, or none if it misses them all.
-pub spec fn is_first_on_segment(first: Point?, pegs: [Point], from: Point, to: Point) -> Bool {
-  if first is some(hit) {
-    pegs.has(hit)
-      and is_on_segment(hit, from, to)
-      and every peg in pegs { peg == hit or not is_on_segment(peg, from, hit) }
-  } else {
-    every peg in pegs { not is_on_segment(peg, from, to) }
-  }
+// Whether this is the first peg that a segment runs into.
+pub spec fn is_first_on_segment(hit: Point, pegs: [Point], from: Point, to: Point) -> Bool {
+  pegs.has(hit)
+    and is_on_segment(hit, from, to)
+    and every peg in pegs { peg == hit or not is_on_segment(peg, from, hit) }
 }
 
 // Whether a path misses every peg, and has this reduced record. The pegs have to be sorted.
@@ -82,7 +78,7 @@ pub spec fn is_reduced(record: [Crossing]) -> Bool {
 
 spec fn undoes(a: Crossing, b: Crossing) -> Bool { a.peg == b.peg and a.direction != b.direction }
 
-spec fn canceled_onto(record: [Crossing], crossings: [Crossing]) -> [Crossing] {
+pub spec fn canceled_onto(record: [Crossing], crossings: [Crossing]) -> [Crossing] {
   claim if is_reduced(record) { is_reduced(result) }
   claim every crossing in result { record.has(crossing) or crossings.has(crossing) }
 
@@ -102,6 +98,33 @@ proof fn cancels_in_parts(record: [Crossing], a: [Crossing], b: [Crossing]) {
   claim canceled_onto(record, a + b) == canceled_onto(canceled_onto(record, a), b)
 
   if b.size > 0 { cancels_in_parts(record, a, b[..b.size - 1]) }
+}
+
+// Adding a segment to the later of two records and then joining them gives the longer path's
+// record.
+pub proof fn joining_after_a_segment(
+  pegs: [Point],
+  path: [Point],
+  earlier: [Crossing],
+  later: [Crossing],
+  to: Point,
+) {
+  require path.size > 0 and is_reduced(earlier)
+  require canceled_onto(earlier, later) == reduced(path_crossings(pegs, path))
+
+  spec added = segment_crossings(pegs, path[path.size - 1], to)
+  claim canceled_onto(earlier, canceled_onto(later, added))
+    == reduced(path_crossings(pegs, path + [to]))
+
+  canceling_is_associative(earlier, later, added)
+  cancels_in_parts([], path_crossings(pegs, path), added)
+}
+
+proof fn canceling_is_associative(a: [Crossing], b: [Crossing], c: [Crossing]) {
+  require is_reduced(a)
+  claim canceled_onto(a, canceled_onto(b, c)) == canceled_onto(canceled_onto(a, b), c)
+
+  if c.size > 0 { canceling_is_associative(a, b, c[..c.size - 1]) }
 }
 
 // A run of pegs that a segment doesn't reach adds no crossings.
