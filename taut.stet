@@ -14,6 +14,7 @@ import ./core/funnel
 import ./core/geometry
 import ./core/lengths
 import ./core/pegs { SortedPegs }
+import ./core/polyline { Polyline }
 import ./core/record as records
 import ./core/rope
 import ./core/route

@@ -88,7 +88,7 @@ pub fn Tether.new(board: Board, anchor: Point, limit: Int? = none) -> Tether fai
     result.is_on(board) and result.limit == limit and result.history == [anchor]
   }
 
-  if limit is some(most) and most < 0 { fail :negative_limit }
+  if not is_valid_limit(limit) { fail :negative_limit }
   if board.layout.sorted.has(anchor) { fail :through_peg(Collision { peg: anchor, segment: 0 }) }
 
   Tether {
@@ -103,7 +103,8 @@ pub fn Tether.new(board: Board, anchor: Point, limit: Int? = none) -> Tether fai
 
 pub spec fn Tether.is_on(self, board: Board) -> Bool { @layout == board.layout }
 
-// Whether the tether is within a limit, by its own exact measure of its length.
+// Whether the tether is within a limit, by its own exact measure of its length. This checks
+// `is_valid_limit` and `is_over_limit`, so it mustn't call them.
 pub spec fn Tether.fits(self, limit: Int?) -> Bool {
   most = limit else return true
   most >= 0 and not @sleeve.taut_to(@end).exceeds(u64(most))
@@ -177,7 +178,7 @@ fn Tether.plan(self, points: [Point]) -> Plan fails DriveRefusal {
     // driven. So it's greatest at one of the ends, and the start has been measured already.
     plan.sleeve.follow(@layout.sorted, from, to)
     line = plan.sleeve.taut_to(to)
-    if @limit is some(most) and line.exceeds(u64(most)) { fail :too_long(segment) }
+    if is_over_limit(line, @limit) { fail :too_long(segment) }
     length = line.length()
     plan.forecast = Forecast { length, peak: max(plan.forecast.peak, length) }
   }
@@ -205,12 +206,23 @@ pub fn Tether.set_limit(edit self, limit: Int?) fails LimitRefusal {
   claim @taut_path() == (old self).taut_path()
   claim identical(@length(), (old self).length()) and identical(@peak(), (old self).peak())
 
-  if limit is some(most) {
-    if most < 0 { fail :negative_limit }
-    if @sleeve.taut_to(@end).exceeds(u64(most)) { fail :below_length }
-  }
+  if not is_valid_limit(limit) { fail :negative_limit }
 
+  // There's no need to find the taut line just to take the limit off.
+  if limit is not none and is_over_limit(@sleeve.taut_to(@end), limit) { fail :below_length }
   @limit = limit
+}
+
+fn is_valid_limit(limit: Int?) -> Bool {
+  most = limit else return true
+  most >= 0
+}
+
+// The true length decides, and may equal the limit.
+fn is_over_limit(line: Polyline, limit: Int?) -> Bool {
+  proved require is_valid_limit(limit)
+
+  limit is some(most) and line.exceeds(u64(most))
 }
 
 // Returns the float that's nearest to the taut length.
