@@ -26,65 +26,65 @@ pub fn contacts(
   claim rope.touches_just(pegs.points, start, result, end)
   claim rope.crossings(pegs.points, start, result, end) == crossings
 
-  var string = Funnel(start, proof_only(Walk.toward(pegs, start, crossings.first()?.peg else end)))
+  var funnel = Funnel(start, proof_only(Walk.toward(pegs, start, crossings.first()?.peg else end)))
 
   // Gap i is between peg i - 1 and peg i.
   var gap = pegs.count_before(start)
   for at, crossing in crossings {
-    invariant string.is_sound() and string.start == start
-    invariant string.walk.pegs == pegs and string.walk.is_in_gap(gap)
-    invariant string.walk.crossings == crossings[..at]
+    invariant funnel.is_sound() and funnel.start == start
+    invariant funnel.walk.pegs == pegs and funnel.walk.is_in_gap(gap)
+    invariant funnel.walk.crossings == crossings[..at]
     invariant if at == 0 {
-      string.walk == Walk.toward(pegs, start, crossings.first()?.peg else end)
+      funnel.walk == Walk.toward(pegs, start, crossings.first()?.peg else end)
     } else {
-      string.walk.front == crossings[at - 1].peg and string.walk.run.has(crossings[at - 1])
+      funnel.walk.front == crossings[at - 1].peg and funnel.walk.run.has(crossings[at - 1])
     }
 
     west = pegs.count_before(crossing.peg)
     east = pegs.count_up_to(crossing.peg)
     match crossing.direction {
       :clockwise => {
-        pass_south(edit string, pegs, gap, west)
-        string.pass(crossing.peg, :right)
+        pass_south(edit funnel, pegs, gap, west)
+        funnel.pass(crossing.peg, :right)
         gap = east
       }
       :counterclockwise => {
-        pass_south(edit string, pegs, gap, east)
-        string.pass(crossing.peg, :left)
+        pass_south(edit funnel, pegs, gap, east)
+        funnel.pass(crossing.peg, :left)
         gap = west
       }
     }
   }
 
-  pass_south(edit string, pegs, gap, pegs.count_before(end))
+  pass_south(edit funnel, pegs, gap, pegs.count_before(end))
 
   // The route has now made every crossing, and has no peg left to pass.
-  prove string.walk.crossings == crossings
-  prove string.walk.reaches(end) or string.walk.front == end
-  string.finish(end)
+  prove funnel.walk.crossings == crossings
+  prove funnel.walk.reaches(end) or funnel.walk.front == end
+  funnel.finish(end)
 }
 
 // Goes from one gap to another, south of all the pegs between them.
-fn pass_south(edit string: Funnel, pegs: SortedPegs, from: Size, to: Size) {
+fn pass_south(edit funnel: Funnel, pegs: SortedPegs, from: Size, to: Size) {
   require from <= pegs.points.size and to <= pegs.points.size
-  proved require string.is_sound() and string.walk.pegs == pegs and string.walk.is_in_gap(from)
-  proved require string.walk.fits_in_a_list()
+  proved require funnel.is_sound() and funnel.walk.pegs == pegs and funnel.walk.is_in_gap(from)
+  proved require funnel.walk.fits_in_a_list()
   proved require from == to
-    or string.walk.is_eastward == (from < to)
-    or string.walk.has_just_crossed()
-  claim went_south(old string, string, from, to)
+    or funnel.walk.is_eastward == (from < to)
+    or funnel.walk.has_just_crossed()
+  claim went_south(old funnel, funnel, from, to)
 
   if from <= to {
     for at in from..to {
-      invariant went_south(old string, string, from, at)
+      invariant went_south(old funnel, funnel, from, at)
 
-      string.pass(pegs.points[at], :left)
+      funnel.pass(pegs.points[at], :left)
     }
   } else {
     for at in reverse to..from {
-      invariant went_south(old string, string, from, at)
+      invariant went_south(old funnel, funnel, from, at)
 
-      string.pass(pegs.points[at], :right)
+      funnel.pass(pegs.points[at], :right)
     }
   }
 }

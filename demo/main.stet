@@ -3,19 +3,19 @@
 import taut { Board, Point }
 
 fn describe(name: Str, board: Board, route: [Point]) {
-  tether = board.tighten(route) catch refusal {
+  pulled = board.tighten(route) catch refusal {
     Console.print("{name}: refused, since {refusal}")
     return
   }
 
   Console.print(
-    "{name}: drove {taut.length(route).to_fixed(2)}, needs {tether.length().to_fixed(2)}"
+    "{name}: drove {taut.length(route).to_fixed(2)}, needs {pulled.length().to_fixed(2)}"
   )
-  for contact in tether.contacts {
+  for contact in pulled.contacts {
     Console.print("  touches {contact.peg} on its {contact.side}")
   }
 
-  for at, turns in tether.turns {
+  for at, turns in pulled.turns {
     if turns != 0 {
       Console.print("  full turns around {board.pegs[at]}: {turns}")
     }
