@@ -150,18 +150,18 @@ These hold for all pegs, paths and drives. The claims are in taut.stet and tethe
 file in parentheses defines their terms.
 - A path is refused exactly when it's empty or some part of it is on a peg. The refusal says which,
   and names the first peg that the path touches and the first segment that does
-  (core/record_rules.stet).
+  (core/rules/record_rules.stet).
 - The record lists the path's crossings of the pegs' rays, in order. Neighbors that undo each other
-  are canceled until no such pair is left (core/record_rules.stet).
+  are canceled until no such pair is left (core/rules/record_rules.stet).
 - `are_equivalent` is true exactly when the ends and the records match, and exactly when the two
   paths tighten to equal results. If both are refused, it gives the first one's refusal.
 - Tightening keeps both ends, and every corner between them is a peg.
 - The taut path jumps no peg and has no slack, in this sense. Take a rope that runs straight between
   the contacts, and at each one bends toward its `side` and makes its `wraps`. That rope makes exactly
-  the crossings in the input's record, and touches no peg but at a contact (core/rope.stet).
+  the crossings in the input's record, and touches no peg but at a contact (core/rules/rope.stet).
 - `turns` has one count for each peg that was given, in that order. It's how often the input, as seen
   from that peg, comes all the way round to the bearing where it started, less the turns that it
-  takes back (core/turn_rules.stet).
+  takes back (core/rules/turn_rules.stet).
 - Making a tether is refused exactly when the limit is negative or the anchor is on a peg, and the
   refusal says which, in that order.
 - A tether's taut path, with its record, contacts and turns, equals the one from tightening its

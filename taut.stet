@@ -16,8 +16,8 @@ import ./core/lengths
 import ./core/pegs { SortedPegs }
 import ./core/polyline { Polyline }
 import ./core/record as records
-import ./core/rope
 import ./core/route
+import ./core/rules/rope
 import ./core/sleeve { Sleeve }
 import ./core/turns
 

@@ -1,15 +1,15 @@
 // The funnel algorithm, which finds the shortest path that passes a series of pegs on given sides.
 
-part funnel_rules
+part rules/funnel_rules
 
 must not panic
 
-import ./chains { clears, is_complete, tip }
 import ./geometry { Point, Side, lean }
-import ./rope
-import ./slopes
-import ./trail as trails { Trail }
-import ./walk { Walk }
+import ./rules/chains { clears, is_complete, tip }
+import ./rules/rope
+import ./rules/slopes
+import ./rules/trail as trails { Trail }
+import ./rules/walk { Walk }
 
 // A place where the taut path touches a peg. The path bends toward `side`, which is the side that
 // the peg is on, or else runs straight on. `wraps` counts the complete loops that it makes around

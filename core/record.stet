@@ -4,13 +4,13 @@
 // meet, no corner of a path is ever on one, and a point is west of a ray's line exactly when it
 // comes before the peg in the order of points.
 
-part record_rules
+part rules/record_rules
 
 must not panic
 
 import ./geometry { Point, is_on_segment, signed_area }
 import ./pegs { SortedPegs }
-import ./slopes
+import ./rules/slopes
 
 // The way that a path is going around a peg. It's clockwise if it crosses the ray heading east.
 pub table Direction | sign: Int {

@@ -10,8 +10,8 @@ import ./funnel { Contact, Funnel }
 import ./geometry { Point }
 import ./pegs { SortedPegs }
 import ./record { Crossing }
-import ./rope
-import ./walk { Walk }
+import ./rules/rope
+import ./rules/walk { Walk }
 
 // The record has to be the reduced record of a path from `start` to `end` among these pegs.
 pub fn contacts(

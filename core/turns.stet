@@ -1,13 +1,13 @@
 // Counts a path's full turns around each peg, from its record and its ends.
 
-part turn_rules
+part rules/turn_rules
 
 must not panic
 
 import ./geometry { Point, Side, is_on_segment, lean, signed_area }
 import ./pegs { SortedPegs }
 import ./record { Crossing }
-import ./slopes
+import ./rules/slopes
 
 // Returns a count for each peg, which is negative if the turns are clockwise.
 pub fn around_each(pegs: [Point], start: Point, crossings: [Crossing], end: Point) -> List<Int> {

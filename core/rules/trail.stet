@@ -1,10 +1,10 @@
 // The settled part of a taut path, as the proofs see it, and the ways in which it may grow.
 
+import ../funnel { Touch }
+import ../geometry { Point, Side, lean }
+import ../record { Crossing, segment_crossings }
 import ./chains { clears, hugs, tip }
-import ./funnel { Touch }
-import ./geometry { Point, Side, lean }
 import ./legs { is_leg }
-import ./record { Crossing, segment_crossings }
 import ./walk { Walk, direction_around, north_side }
 
 pub spec data Trail { start: Point, touches: List<Touch> }

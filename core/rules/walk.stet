@@ -1,8 +1,8 @@
 // What proofs remember of a route as it passes one peg after another. None of this is compiled.
 
-import ./geometry { Point, Side }
-import ./pegs { SortedPegs }
-import ./record { Crossing, Direction }
+import ../geometry { Point, Side }
+import ../pegs { SortedPegs }
+import ../record { Crossing, Direction }
 
 pub spec type Walk {
   pub readonly pegs: SortedPegs,

@@ -5,10 +5,10 @@
 // rope has no slack. If a contact weren't needed, or were on the wrong side, the rope would have to
 // go the long way around its peg, and that would show in its crossings.
 
-import ./funnel { Contact, Touch }
-import ./geometry { Point, lean }
+import ../funnel { Contact, Touch }
+import ../geometry { Point, lean }
+import ../record { Crossing, segment_crossings }
 import ./legs { circling, is_leg }
-import ./record { Crossing, segment_crossings }
 import ./trail { Trail, crossing_count }
 import ./walk { north_side }
 

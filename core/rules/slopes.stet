@@ -1,7 +1,7 @@
 // The one fact of geometry that the proofs rest on: the lines through a point can be put in order
 // of slope.
 
-import ./geometry { Point, is_on_segment, signed_area }
+import ../geometry { Point, is_on_segment, signed_area }
 
 // Compares the lines from a pivot to two other points. It's positive if the one through `a` has the
 // smaller slope, and 0 if they're the same line. A vertical line has the greatest slope.

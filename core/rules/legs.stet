@@ -1,9 +1,9 @@
 // A leg is a straight part of a taut path. One that keeps every peg on the side where a walk had it
 // makes the same crossings as that stretch of the walk.
 
+import ../geometry { Point, Side, is_on_segment, lean }
+import ../record { Crossing, segment_crossings }
 import ./chains { keeps }
-import ./geometry { Point, Side, is_on_segment, lean }
-import ./record { Crossing, segment_crossings }
 import ./walk { Walk, crossings_of_pass, direction_around, in_order, north_side }
 
 // A leg goes somewhere, and touches no peg between its ends.

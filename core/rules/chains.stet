@@ -1,6 +1,6 @@
 // What makes one of the funnel's chains right: it's the convex hull of the pegs on its side.
 
-import ./geometry { Point, Side, lean }
+import ../geometry { Point, Side, lean }
 import ./slopes
 import ./walk { Walk }
 
