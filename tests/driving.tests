@@ -78,19 +78,67 @@ test "the peak is the greatest length at any moment" (seed: u64) {
   }
 }
 
-// Judges a drive slowly, with the whole history tightened after each segment.
-fn expected_refusal(board: Board, history: [Point], limit: Int, drive: [Point]) -> DriveRefusal? {
-  var path = copy history
+// What a tether should be. It keeps its whole history, and tightens that for every answer.
+type SlowTether { board: Board, history: List<Point>, limit: Int? = none, peak: F64 = 0.0 }
+
+fn SlowTether.drive_refusal(self, drive: [Point]) -> DriveRefusal? {
+  var path = copy @history
   for segment, to in drive {
-    if model.first_collision(board.pegs, [path[path.size - 1], to]) is some(hit) {
+    if model.first_collision(@board.pegs, [path[path.size - 1], to]) is some(hit) {
       return :through_peg(Collision { peg: hit.peg, segment })
     }
 
     path.push(to)
-    if model.is_longer_than(board.tighten(path).points(), limit) { return :too_long(segment) }
+    if @limit is some(most) and model.is_longer_than(@board.tighten(path).points(), most) {
+      return :too_long(segment)
+    }
   }
 
   none
+}
+
+fn SlowTether.limit_refusal(self, limit: Int?) -> LimitRefusal? {
+  most = try limit
+  if most < 0 { return :negative_limit }
+  if model.is_longer_than(@board.tighten(@history).points(), most) { :below_length } else { none }
+}
+
+fn SlowTether.move_to(edit self, point: Point) {
+  @history.push(point)
+  @peak = max(@peak, @board.tighten(@history).length())
+}
+
+fn expect_alike(tether: Tether, slow: SlowTether) {
+  pulled = slow.board.tighten(slow.history)
+  expect tether.limit == slow.limit and tether.taut_path() == pulled
+  expect tether.anchor == pulled.start and tether.end == pulled.end
+  expect tether.length() == pulled.length() and tether.peak() == slow.peak
+}
+
+// Tries a drive and then makes it, and expects both to go as they do for the slow tether.
+fn drive_both(edit tether: Tether, edit slow: SlowTether, drive: [Point]) {
+  if slow.drive_refusal(drive) is some(refusal) {
+    expect tether.try_drive(drive) fails refusal
+    expect tether.drive(drive) fails refusal
+  } else {
+    forecast = tether.try_drive(drive)
+    tether.drive(drive)
+    expect forecast == Forecast { length: tether.length(), peak: tether.peak() }
+    for point in drive { slow.move_to(point) }
+  }
+
+  expect_alike(tether, slow)
+}
+
+fn set_both_limits(edit tether: Tether, edit slow: SlowTether, limit: Int?) {
+  if slow.limit_refusal(limit) is some(refusal) {
+    expect tether.set_limit(limit) fails refusal
+  } else {
+    tether.set_limit(limit)
+    slow.limit = limit
+  }
+
+  expect_alike(tether, slow)
 }
 
 test "a drive or a try is refused just when the model says, and changes nothing" (seed: u64) {
@@ -99,24 +147,9 @@ test "a drive or a try is refused just when the model says, and changes nothing"
     board = Board(scene.pegs)
     limit = rng.below(6 * scene.reach)
     var tether = Tether(board, scene.path[0], limit)
-    var history: List<Point> = [scene.path[0]], peak = 0.0
+    var slow = SlowTether { board, history: [scene.path[0]], limit }
     for drive in split(edit rng, scenes.scatter(edit rng, scene.reach, 60)) {
-      if expected_refusal(board, history, limit, drive) is some(refusal) {
-        expect tether.try_drive(drive) fails refusal
-        expect tether.drive(drive) fails refusal
-      } else {
-        forecast = tether.try_drive(drive)
-        tether.drive(drive)
-        expect forecast == Forecast { length: tether.length(), peak: tether.peak() }
-        for point in drive {
-          history.push(point)
-          peak = max(peak, board.tighten(history).length())
-        }
-      }
-
-      pulled = board.tighten(history)
-      expect tether.taut_path() == pulled and tether.end == pulled.end
-      expect tether.length() == pulled.length() and tether.peak() == peak
+      drive_both(edit tether, edit slow, drive)
       expect tether.peak() <= F64(limit)
     }
   }
@@ -133,46 +166,16 @@ fn draw_limit(edit rng: Rng, tether: Tether) -> Int? {
   }
 }
 
-fn expected_limit_refusal(board: Board, history: [Point], limit: Int?) -> LimitRefusal? {
-  most = try limit
-  if most < 0 { return :negative_limit }
-  if model.is_longer_than(board.tighten(history).points(), most) { :below_length } else { none }
-}
-
 test "a limit is set just when the model says, and later drives go by it" (seed: u64) {
   var rng = random.new(~seed)
   for scene in scenes.batch(seed).first_items(10) {
     board = Board(scene.pegs)
-    var tether = Tether(board, scene.path[0]), limit: Int? = none
-    var history: List<Point> = [scene.path[0]], peak = 0.0
+    var tether = Tether(board, scene.path[0])
+    var slow = SlowTether { board, history: [scene.path[0]] }
     for drive in split(edit rng, scenes.scatter(edit rng, scene.reach, 60)) {
       new_limit = draw_limit(edit rng, tether)
-      if expected_limit_refusal(board, history, new_limit) is some(refusal) {
-        expect tether.set_limit(new_limit) fails refusal
-      } else {
-        tether.set_limit(new_limit)
-        limit = new_limit
-      }
-
-      pulled = board.tighten(history)
-      expect tether.limit == limit and tether.taut_path() == pulled
-      expect tether.anchor == pulled.start and tether.end == pulled.end
-      expect tether.length() == pulled.length() and tether.peak() == peak
-
-      // Nothing in a scene comes near the largest limit, so that stands in for none.
-      if expected_refusal(board, history, limit else Int.max_value(), drive) is some(refusal) {
-        expect tether.try_drive(drive) fails refusal
-        expect tether.drive(drive) fails refusal
-      } else {
-        forecast = tether.try_drive(drive)
-        tether.drive(drive)
-        expect forecast == Forecast { length: tether.length(), peak: tether.peak() }
-        for point in drive {
-          history.push(point)
-          peak = max(peak, board.tighten(history).length())
-        }
-      }
-
+      set_both_limits(edit tether, edit slow, new_limit)
+      drive_both(edit tether, edit slow, drive)
       if tether.limit is some(most) {
         expect not model.is_longer_than(tether.taut_path().points(), most)
       }
