@@ -2,7 +2,7 @@
 import random { Rng }
 import taut { Board, Collision, DriveRefusal, Forecast, LimitRefusal, Point, Tether }
 import ./model
-import ./scenes
+import ./scenes { magnified }
 
 // Splits points into drives of up to four. Some are empty.
 fn split(edit rng: Rng, points: [Point]) -> List<List<Point>> {
@@ -57,8 +57,8 @@ const zoom = 6
 // The package only measures at the ends of segments. This also looks at moments between them.
 test "the peak is the greatest length at any moment" (seed: u64) {
   for scene in scenes.batch(seed).first_items(10) {
-    board = Board(scene.pegs.map(peg => Point(peg.x * zoom, peg.y * zoom)))
-    path = scene.path.first_items(12).map(point => Point(point.x * zoom, point.y * zoom))
+    board = Board(magnified(scene.pegs, zoom))
+    path = magnified(scene.path.first_items(12), zoom)
     var tether = Tether(board, path[0]), greatest = 0.0
     for at in 1..path.size {
       (from, to) = (path[at - 1], path[at])

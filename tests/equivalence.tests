@@ -1,30 +1,28 @@
 import random
 import taut { Board, Crossing, Point }
-import ./helpers { points }
+import ./helpers { peg_at_origin, points }
 import ./model
 import ./scenes
 
-fn one_post() -> Board { Board([Point(0, 0)]) }
-
 test "going left around a post differs from going right" {
   left = points([(-3, 0), (0, 1), (3, 0)])
-  expect one_post().are_equivalent(left, points([(-3, 0), (-9, 9), (9, 9), (3, 0)]))
-  expect not one_post().are_equivalent(left, points([(-3, 0), (0, -1), (3, 0)]))
+  expect peg_at_origin().are_equivalent(left, points([(-3, 0), (-9, 9), (9, 9), (3, 0)]))
+  expect not peg_at_origin().are_equivalent(left, points([(-3, 0), (0, -1), (3, 0)]))
 }
 
 test "paths with different ends aren't equivalent, though their records match" {
   path = points([(1, 1), (2, 2)])
-  expect not one_post().are_equivalent(path, points([(1, 1), (2, 3)]))
-  expect not one_post().are_equivalent(path, points([(1, 0), (2, 2)]))
-  expect not one_post().are_equivalent(path, path.reversed())
+  expect not peg_at_origin().are_equivalent(path, points([(1, 1), (2, 3)]))
+  expect not peg_at_origin().are_equivalent(path, points([(1, 0), (2, 2)]))
+  expect not peg_at_origin().are_equivalent(path, path.reversed())
 }
 
 test "either path may be refused, even if the ends differ" {
   good = points([(1, 1), (2, 2)])
   bad = points([(-1, 0), (1, 0)])
-  expect one_post().are_equivalent(good, bad) fails :through_peg(_)
-  expect one_post().are_equivalent(bad, good) fails :through_peg(_)
-  expect one_post().are_equivalent([], bad) fails :empty_path
+  expect peg_at_origin().are_equivalent(good, bad) fails :through_peg(_)
+  expect peg_at_origin().are_equivalent(bad, good) fails :through_peg(_)
+  expect peg_at_origin().are_equivalent([], bad) fails :empty_path
 }
 
 test "equivalence agrees with a model that draws its rays another way" (seed: u64) {

@@ -1,5 +1,14 @@
-// Short ways to write the package's values.
-import taut { Contact, Crossing, Point }
+// The points and boards that tests share, and short ways to write the package's values.
+import taut { Board, Contact, Crossing, Point }
+
+pub const origin = Point(0, 0)
+
+// This is 5 from the origin and from (6, 0), so many lengths around it are whole.
+pub const post = Point(3, 4)
+
+pub fn one_post() -> Board { Board([post]) }
+
+pub fn peg_at_origin() -> Board { Board([origin]) }
 
 pub fn points(pairs: [(Int, Int)]) -> List<Point> { pairs.map(((x, y)) => Point(x, y)) }
 

@@ -2,7 +2,7 @@ import random
 import taut { Board, Point }
 import ./helpers { points }
 import ./model
-import ./scenes
+import ./scenes { magnified }
 
 test "tightening doesn't lengthen a path that's already straight" {
   path = points([(0, 0), (1, 1), (4, 4)])
@@ -25,8 +25,8 @@ test "tightening doesn't lengthen a path that has almost no slack" (seed: u64) {
   var rng = random.new(~seed)
   zoom = each(1_000_000, Int.max_value() / 13)
   for scene in scenes.batch(seed) {
-    board = Board(scene.pegs.map(peg => Point(peg.x * zoom, peg.y * zoom)))
-    pulled = board.tighten(scene.path.map(point => Point(point.x * zoom, point.y * zoom)))
+    board = Board(magnified(scene.pegs, zoom))
+    pulled = board.tighten(magnified(scene.path, zoom))
 
     // No line between two points of a scene has these slopes, so the new path misses every peg.
     corners = pulled.contacts.map(contact => {

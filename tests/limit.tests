@@ -1,11 +1,8 @@
 import taut { Board, Collision, Forecast, Point, Tether }
-import ./helpers { points }
-
-const origin = Point(0, 0)
-const post = Point(3, 4)
+import ./helpers { one_post, origin, points, post }
 
 test "a drive is refused if the tether runs out halfway, but may use all of it" {
-  var tether = Tether(Board([post]), origin, 10)
+  var tether = Tether(one_post(), origin, 10)
   expect tether.drive(points([(0, 9), (6, 9), (6, 0)])) fails :too_long(1)
   expect tether.end == origin and tether.peak() == 0.0
 
@@ -16,7 +13,7 @@ test "a drive is refused if the tether runs out halfway, but may use all of it" 
 }
 
 test "the first segment that's refused gives the reason" {
-  var tether = Tether(Board([post]), origin, 10)
+  var tether = Tether(one_post(), origin, 10)
   tether.drive(points([(3, 5), (6, 0)]))
   hit = Collision { peg: post, segment: 1 }
   expect tether.drive(points([(5, 0), (1, 8)])) fails :through_peg(hit)
@@ -27,19 +24,19 @@ test "the first segment that's refused gives the reason" {
 }
 
 test "a segment that runs out of tether and then hits a peg is refused for the peg" {
-  var tether = Tether(Board([post]), origin, 2)
+  var tether = Tether(one_post(), origin, 2)
   hit = Collision { peg: post, segment: 0 }
   expect tether.drive([Point(6, 8)]) fails :through_peg(hit)
 }
 
 test "a negative limit is refused, even before an anchor on a peg" {
-  expect Tether(Board([post]), each(origin, post), each(-1, Int.min_value())) fails :negative_limit
+  expect Tether(one_post(), each(origin, post), each(-1, Int.min_value())) fails :negative_limit
   hit = Collision { peg: post, segment: 0 }
-  expect Tether(Board([post]), post, 10) fails :through_peg(hit)
+  expect Tether(one_post(), post, 10) fails :through_peg(hit)
 }
 
 test "a tether with a limit of 0 can only stay where it is" {
-  var tether = Tether(Board([post]), origin, 0)
+  var tether = Tether(one_post(), origin, 0)
   tether.drive([])
   tether.drive([origin])
   expect tether.drive([Point(1, 0)]) fails :too_long(0)

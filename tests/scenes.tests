@@ -23,6 +23,10 @@ pub fn scatter(edit rng: Rng, reach: Int, count: Int) -> List<Point> {
   List.filled_by(count, _ => Point(rng.below(width) - reach, rng.below(width) - reach))
 }
 
+pub fn magnified(points: [Point], zoom: Int) -> List<Point> {
+  points.map(point => Point(point.x * zoom, point.y * zoom))
+}
+
 fn wander(edit rng: Rng, reach: Int, pegs: [Point], segments: Int) -> List<Point> {
   var path = List<Point>()
   while path.size <= segments {

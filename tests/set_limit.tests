@@ -1,11 +1,8 @@
 import taut { Board, Forecast, LimitRefusal, Point, Tether }
-import ./helpers { on_right, points }
-
-const origin = Point(0, 0)
-const post = Point(3, 4)
+import ./helpers { on_right, one_post, origin, points }
 
 test "raising the limit allows a drive that was refused" {
-  var tether = Tether(Board([post]), origin, 10)
+  var tether = Tether(one_post(), origin, 10)
   tether.drive([Point(0, 9)])
   around = points([(6, 9), (6, 0)])
   expect tether.drive(around) fails :too_long(0)
@@ -17,7 +14,7 @@ test "raising the limit allows a drive that was refused" {
 }
 
 test "the limit can be lowered below the peak, which stays" {
-  var tether = Tether(Board([post]), origin, 20)
+  var tether = Tether(one_post(), origin, 20)
   tether.drive(points([(0, 9), (0, 2)]))
   tether.set_limit(5)
   expect tether.length() == 2.0 and tether.peak() == 9.0
@@ -28,7 +25,7 @@ test "the limit can be lowered below the peak, which stays" {
 }
 
 test "after a lower limit is refused, the old one still governs drives" {
-  var tether = Tether(Board([post]), origin, 20)
+  var tether = Tether(one_post(), origin, 20)
   tether.drive([Point(0, 9)])
   expect tether.set_limit(5) fails :below_length
   expect tether.limit == 20
@@ -40,7 +37,7 @@ test "after a lower limit is refused, the old one still governs drives" {
 }
 
 test "a tether that had no limit can be given one" {
-  var tether = Tether(Board([post]), origin)
+  var tether = Tether(one_post(), origin)
   tether.drive(points([(3, 5), (4, 4)]))
   tether.set_limit(10)
   expect tether.length() == 6.0 and tether.peak() == 6.0
@@ -51,7 +48,7 @@ test "a tether that had no limit can be given one" {
 }
 
 test "the limit can be taken off" {
-  var tether = Tether(Board([post]), origin, 10)
+  var tether = Tether(one_post(), origin, 10)
   tether.drive(points([(3, 5), (6, 0)]))
   tether.set_limit(none)
   expect tether.limit is none
@@ -61,20 +58,20 @@ test "the limit can be taken off" {
 
 test "a negative limit is refused, and the old one stays" {
   negative = each(-1, Int.min_value())
-  var tether = Tether(Board([post]), origin, 10)
+  var tether = Tether(one_post(), origin, 10)
   tether.drive([Point(0, 9)])
   expect tether.set_limit(negative) fails :negative_limit
   expect tether.limit == 10
   tether.set_limit(10)
   expect tether.drive(points([(0, 10), (0, 11)])) fails :too_long(1)
 
-  var free = Tether(Board([post]), origin)
+  var free = Tether(one_post(), origin)
   expect free.set_limit(negative) fails :negative_limit
   expect free.limit is none
 }
 
 test "a new limit doesn't affect another tether on the board" {
-  board = Board([post])
+  board = one_post()
   var first = Tether(board, origin, 0), second = Tether(board, origin, 0)
   first.set_limit(1)
   first.drive([Point(1, 0)])
@@ -83,7 +80,7 @@ test "a new limit doesn't affect another tether on the board" {
 }
 
 test "a copy of a tether starts with its limit, and then has its own" {
-  var first = Tether(Board([post]), origin, 10)
+  var first = Tether(one_post(), origin, 10)
   first.drive(points([(3, 5), (6, 0)]))
   var copied = copy first
   expect copied.limit == 10 and copied.length() == 10.0 and copied.peak() == 10.0
@@ -97,7 +94,7 @@ test "a copy of a tether starts with its limit, and then has its own" {
 
 test "a limit may equal the taut length, but not be below it" {
   limit: Int? = each(20, none)
-  var tether = Tether(Board([post]), origin, limit)
+  var tether = Tether(one_post(), origin, limit)
 
   // The end is only 6 from the anchor, but it's 10 around the peg.
   tether.drive(points([(3, 5), (6, 0)]))
@@ -110,7 +107,7 @@ test "a limit may equal the taut length, but not be below it" {
 }
 
 test "a tether at its anchor can have a limit of 0, unless it's around a peg" {
-  var tether = Tether(Board([post]), origin)
+  var tether = Tether(one_post(), origin)
   tether.set_limit(0)
   expect tether.drive([Point(1, 0)]) fails :too_long(0)
 

@@ -6,17 +6,15 @@
 import math { pi, tau }
 import taut { Board, Contact, Point, TautPath }
 import ./model
-import ./scenes
+import ./scenes { magnified }
 
 // The grid is magnified, so that a circle around one peg stays clear of every line between others.
 const zoom = 100_000
 const peg_radius = 100.0
 
-fn magnified(points: [Point]) -> List<Point> { points.map(p => Point(p.x * zoom, p.y * zoom)) }
-
 // Draws a taut path on the magnified grid, with an arc around each peg that it touches.
 fn drawn(pulled: TautPath) -> List<Point> {
-  corners = magnified(pulled.points())
+  corners = magnified(pulled.points(), zoom)
   var path: List<Point> = [corners[0]]
   for at, contact in pulled.contacts {
     path += arc(corners[at], corners[at + 1], corners[at + 2], contact)
@@ -41,10 +39,10 @@ fn rounded(x: F64) -> Int { x.round().to_int() else panic("it's at most the radi
 
 test "a taut path jumps no peg, and has no slack" (seed: u64) {
   for scene in scenes.batch(seed) {
-    pegs = magnified(scene.pegs)
+    pegs = magnified(scene.pegs, zoom)
     path = drawn(Board(scene.pegs).tighten(scene.path))
     expect not model.hits_a_peg(pegs, path)
-    expect model.word(pegs, path) == model.word(pegs, magnified(scene.path))
+    expect model.word(pegs, path) == model.word(pegs, magnified(scene.path, zoom))
   }
 }
 

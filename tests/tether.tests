@@ -1,10 +1,5 @@
 import taut { Board, Collision, DriveRefusal, Point, Tether, TetherRefusal }
-import ./helpers { clockwise, counterclockwise, on_left, on_right, points }
-
-const origin = Point(0, 0)
-const post = Point(3, 4)
-
-fn one_post() -> Board { Board([post]) }
+import ./helpers { clockwise, counterclockwise, on_left, on_right, one_post, origin, points, post }
 
 test "a tether catches on a peg, and lets it go when it's driven back" {
   var tether = Tether(one_post(), origin)

@@ -1,5 +1,5 @@
 import taut { Board, Point }
-import ./helpers { clockwise, on_left, on_right, orbit, points }
+import ./helpers { clockwise, on_left, on_right, orbit, peg_at_origin, points }
 
 test "a path that's caught on nothing becomes straight" {
   board = Board(each(points([]), points([(2, -5), (1, 20)])))
@@ -30,7 +30,7 @@ test "a slalom through pegs in line is straight, and still notes their sides" {
 }
 
 test "loops around one peg are a single contact" {
-  board = Board([Point(0, 0)])
+  board = peg_at_origin()
   expect board.tighten(orbit(1)).contacts == []
 
   // Running straight past the peg is already half a turn as the peg sees it.
@@ -42,7 +42,7 @@ test "loops around one peg are a single contact" {
 }
 
 test "a bend of over half a circle has the same points as a short one the other way" {
-  board = Board([Point(0, 0)])
+  board = peg_at_origin()
   short = board.tighten(orbit(3).map(point => Point(point.x, -point.y)))
   long = board.tighten(orbit(5))
   expect long.points() == short.points()
@@ -52,7 +52,7 @@ test "a bend of over half a circle has the same points as a short one the other 
 
 test "a single point, or a loop around nothing, has no length" {
   path = each(points([(1, 1)]), points([(1, 1), (1, 1), (5, 1), (-5, 5), (1, 1)]))
-  pulled = Board([Point(0, 0)]).tighten(path)
+  pulled = peg_at_origin().tighten(path)
   expect pulled.points() == points([(1, 1), (1, 1)])
   expect pulled.length() == 0.0
 }
@@ -63,7 +63,7 @@ test "a short path far from the origin has its exact length" {
 }
 
 test "tightening refuses what recording does" {
-  board = Board([Point(0, 0)])
+  board = peg_at_origin()
   expect board.tighten(points([(-3, -2), (6, 4)])) fails :through_peg(_)
   expect board.tighten([]) fails :empty_path
 }

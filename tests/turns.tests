@@ -1,10 +1,10 @@
 import taut { Board, Point }
-import ./helpers { orbit, points }
+import ./helpers { orbit, peg_at_origin, points }
 import ./model
 import ./scenes
 
 test "only finished turns count, and clockwise ones are negative" {
-  board = Board([Point(0, 0)])
+  board = peg_at_origin()
   quarters = each(0..14)
   expect board.tighten(orbit(quarters)).turns == [quarters / 4]
   expect board.tighten(orbit(quarters).reversed()).turns == [-(quarters / 4)]
