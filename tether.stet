@@ -168,7 +168,8 @@ fn Tether.plan(self, points: [Point]) -> Plan fails DriveRefusal {
       @layout.sorted.points, driven, @record, plan.drive_record, to,
     )
 
-    // This goes first, since it's much quicker than the sleeve to reach a peg that's in the way.
+    // The record and the sleeve each go over the segment's pegs. In one loop, a refusal for a peg
+    // would have to wait for the sleeve, which is much slower.
     from = points.get(segment - 1) else @end
     records.add_segment(edit plan.drive_record, @layout.sorted, from, to) catch blocked {
       fail :through_peg(Collision { peg: blocked.peg, segment })
