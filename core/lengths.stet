@@ -28,7 +28,7 @@ fn narrow_until<T: Plain>(path: [Point], answer_for: fn(Bounds, Nat) -> T?) -> T
   // are equal, or else the total is irrational, and so is neither of those.
   var scale = Nat.from_u64(1).shl(64)
   loop {
-    if answer_for(scaled_bounds(path, scale), scale) is some(answer) { return answer }
+    if answer_for(scaled_bounds(path, scale.mul(scale)), scale) is some(answer) { return answer }
     scale = scale.mul(scale)
   }
 }
@@ -40,11 +40,12 @@ pub type Tally { bounds: Bounds = Bounds { low: Nat.zero(), high: Nat.zero() } }
 // With 64 binary places, about one length in 2,000 would be too close to call, so that a tether's
 // average step would take time for each of its contacts.
 const tally_scale = Nat.from_u64(1).shl(128)
+const squared_tally_scale = tally_scale.mul(tally_scale)
 
 pub fn Tally.zero() -> Tally { Tally {} }
 
 pub fn Tally.plus(self, from: Point, to: Point) -> Tally {
-  segment = scaled_bounds([from, to], tally_scale)
+  segment = scaled_bounds([from, to], squared_tally_scale)
   Tally {
     bounds: Bounds { low: @bounds.low.add(segment.low), high: @bounds.high.add(segment.high) },
   }
@@ -59,8 +60,7 @@ pub fn Tally.has_grown_since(self, earlier: Tally) -> Bool {
   @bounds.low.compare(earlier.bounds.low) > 0
 }
 
-fn scaled_bounds(path: [Point], scale: Nat) -> Bounds {
-  squared_scale = scale.mul(scale)
+fn scaled_bounds(path: [Point], squared_scale: Nat) -> Bounds {
   var low = Nat.zero(), inexact_roots = 0
   for at in 1..path.size {
     square = squared_distance(path[at - 1], path[at]).mul(squared_scale)
