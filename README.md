@@ -1,11 +1,23 @@
 # taut
 
-A Stet package that pulls a path taut among pegs without letting it jump over any, and decides
-whether two paths pass the pegs in equivalent ways. It can also drive a tether a step at a time,
-within a limit on its length that can change during the job.
+This Stet package pulls a path taut among pegs, without letting it jump over any. It's for programs
+that plan around a cable or a tether, where going left of a post isn't the same as going right. It
+tells you which pegs a path catches on, how long it is once the slack is gone, and whether two paths
+pass the pegs in equivalent ways. It can also drive a tether a step at a time, within a limit on its
+length that can change during the job.
 
-Add it to a project with `stet add DIR local/taut`, where DIR is this folder. The first time, that
-takes about half a minute, while Stet proves that the package can't panic.
+## Getting started
+Make a project and add the package to it, where DIR is the path of this folder. Adding the package
+and building against it takes about a minute the first time, while Stet proves that it can't panic.
+
+```sh
+stet new hello tool empty
+cd hello
+stet add DIR local/taut
+```
+
+Put this program in src/main.stet, and run it with `stet run`. It tightens a path that goes over one
+peg, and compares it with a path that goes under. The comments show what it prints.
 
 ```stet
 import local/taut { Board, Point }
@@ -24,51 +36,44 @@ fn main() {
 }
 ```
 
-demo/main.stet is a longer example, with a loop and a refusal.
+For a longer example, with a loop and a refusal, run `stet run demo/main.stet` in this folder.
 
-## The calls
+## Paths and their records
 A path is a list of points joined by straight segments. Any Int is a valid coordinate, with x
-growing to the east and y to the north. A peg that's given twice acts as one.
+growing to the east and y to the north.
 
-| Call | What it returns |
-|-|-|
-| `Board(pegs)` | The pegs, ready for any number of paths |
-| `board.record(path)` | The reduced record, as a list of `Crossing { peg, direction }` |
-| `board.are_equivalent(a, b)` | Whether the paths have the same ends and the same reduced record |
-| `board.tighten(path)` | The shortest equivalent path, as a `TautPath` |
-| `taut.length(path)` | The length of any path |
+To tell how a path goes around the pegs, the package draws a ray north from each peg. The ray leans
+west by too little to reach any other point. A path crosses it `:clockwise` if it's heading east, and
+`:counterclockwise` if it's heading west. The package lists these crossings in order, and cancels any
+two neighbors that cross the same ray in opposite directions, until no such pair is left. What remains
+is the path's *reduced record*. Two paths with the same ends and the same reduced record are
+*equivalent*, which means that one can be moved onto the other without passing over a peg.
 
-Each peg's ray runs north, and leans west by too little to reach any other point. A path crosses it
-`:clockwise` if it's heading east, and `:counterclockwise` if it's heading west.
+- `Board(pegs)` makes a board, which serves any number of paths. A peg that's given twice acts as one.
+- `board.record(path)` returns the reduced record, as a list of `Crossing { peg, direction }`.
+- `board.are_equivalent(a, b)` says whether two paths are equivalent.
+- `board.tighten(path)` returns the shortest equivalent path, as a `TautPath`.
+- `taut.length(path)` returns the length of any path.
 
 The board's calls fail with `:empty_path`, or with `:through_peg(Collision { peg, segment })` for the
-first peg that the path touches. Segments count from 0.
+first peg that the path touches, even at one of its ends. Segments count from 0.
 
-| In a `TautPath` | What it is |
-|-|-|
-| `record` | The reduced record |
-| `start`, `end` | The input's ends |
-| `contacts` | A `Contact { peg, side, wraps }` for each time that it touches a peg, in order |
-| `points()` | The start, each contact's peg and the end |
-| `length()` | Its length |
-| `turns` | The full turns around each peg, in the order that the pegs were given |
-
-- `side` is the side that the peg is on, for someone who walks along the path. The path bends toward
-  that side. A peg that it grazes while running straight is a contact too.
-- `wraps` counts the complete loops around the peg at that contact, on top of the bend. The bend
-  itself can be almost a full circle, so `points()` alone may seem to turn the other way.
-- A turn count is the angle that the whole path sweeps as the peg sees it, without the fraction of a
-  turn. Clockwise is negative.
-- A taut path lies on its pegs, so its `points()` are refused as an input if it has any contact.
-- Everything is exact but a length, which is the F64 that's nearest to the true one. So
-  `pulled.length() <= taut.length(path)` holds with no allowance for rounding.
-
-A call takes time in proportion to the path's points plus how often it passes north or south of a
-peg, times a logarithm, even if its record ends up empty. `tighten` also visits every peg, to count
-its turns. A slalom through a million pegs is tightened in about 0.2 s, and a scribble of 10,000 long
-segments among 10,000 pegs, whose record has 16 million crossings, in about 2 s. A length is worked
-out on each call, in about 0.25 s for a million segments, or longer if it's almost exactly halfway
-between two floats.
+## Reading a taut path
+- `start` and `end` are the input's ends, and `record` is its reduced record.
+- `contacts` has a `Contact { peg, side, wraps }` for each time that the taut path touches a peg, in
+  order. A peg that it grazes while running straight is a contact too.
+  - `side` is the side that the peg is on, for someone who walks along the path. The path bends toward
+    that side.
+  - `wraps` counts the complete loops around the peg at that contact, on top of the bend. The bend
+    itself can be almost a full circle, so `points()` alone may seem to turn the other way.
+- `turns` counts the full turns around each peg, in the order that the pegs were given. A count is the
+  angle that the whole path sweeps as the peg sees it, without the fraction of a turn. Clockwise is
+  negative.
+- `points()` returns the start, each contact's peg and the end. A taut path lies on its pegs, so these
+  points are refused as an input if it has any contact.
+- `length()` returns the F64 that's nearest to its true length, so
+  `pulled.length() <= taut.length(path)` holds with no allowance for rounding. Everything but a length
+  is exact.
 
 ## Driving a tether
 A tether stays taut as its free end moves. It catches on pegs, wraps them, and lets them go when
@@ -109,41 +114,65 @@ fn main() {
 }
 ```
 
-| Call | What it does |
-|-|-|
-| `Tether(board, anchor, limit)` | Makes a tether whose free end is at its anchor. The limit is optional |
-| `tether.drive(points)` | Moves the end straight to each point in turn |
-| `tether.try_drive(points)` | Fails as `drive` would, or returns a `Forecast { length, peak }`. It changes nothing |
-| `tether.set_limit(limit)` | Sets the limit for later drives, or takes it off if it's `none`. It never moves the tether |
-| `tether.anchor`, `.end`, `.limit` | Its anchor, its free end, and its limit or none |
-| `tether.length()` | Its taut length |
-| `tether.peak()` | Its greatest taut length at any moment so far |
-| `tether.taut_path()` | The `TautPath` from tightening its anchor followed by every accepted drive |
+- `Tether(board, anchor, limit)` makes a tether whose free end is at its anchor. The limit is optional.
+- `tether.drive(points)` moves the end straight to each point in turn.
+- `tether.try_drive(points)` fails as `drive` would, or returns a `Forecast { length, peak }`. It
+  changes nothing.
+- `tether.set_limit(limit)` sets the limit for later drives, or takes it off if it's `none`. It never
+  moves the tether.
+- `tether.anchor`, `tether.end` and `tether.limit` are its anchor, its free end, and its limit or none.
+- `tether.length()` returns its taut length, and `tether.peak()` returns its greatest taut length at
+  any moment since it was made.
+- `tether.taut_path()` returns the `TautPath` from tightening its anchor followed by every accepted
+  drive.
 
+A board serves any number of tethers, which share its pegs and may outlive it. A copy of a tether is
+independent, so driving it or changing its limit leaves the original alone.
+
+### What a tether refuses
 Making a tether fails with `:negative_limit`, or else with `:through_peg` at segment 0 if the anchor
-is on a peg. A board serves any number of tethers, which share its pegs and may outlive it.
+is on a peg.
 
-A drive is refused at its first segment that does either of these, and then changes nothing.
-Segment 0 runs from the end to the first point.
+A drive is refused at its first segment that touches a peg or needs too much tether, and then it
+changes nothing. Segment 0 runs from the end to the first point.
 - `:through_peg(Collision { peg, segment })` names the first peg that the segment touches. This is
   the one that's reported if a segment does both.
 - `:too_long(segment)` says that the taut length would at some moment be over the limit. Exactly the
-  limit is allowed, and the true length decides. `length()` and `peak()` are the nearest floats.
+  limit is allowed.
 
 A new limit is refused with `:negative_limit`, or else with `:below_length` if the tether is already
-longer than it, and then nothing changes. Here too the true length decides, and may equal the limit.
-The peak covers the whole time since the tether was made, so it can be over a limit that's set later.
+longer than it, and then nothing changes. So after a lower limit is refused, the old one still governs
+drives. To restrict the tether, drive it back and set the limit again. A limit that equals the length
+is accepted, and so is one that's only under the peak.
 
-A step, driven or tried, takes time for each peg that it passes north or south of, times a
-logarithm, however many contacts it makes or releases. That's about 1 microsecond, and 0.5 more for
-each of those pegs, so a slalom through 100,000 pegs takes about 0.13 s. The exception is a length
-that misses the limit, or a tie between two floats, by less than about 2^-128 for each contact. Then
-the whole taut path is measured. `taut_path()` takes as long as tightening does.
+The true length decides what fits a limit, but `length()` and `peak()` are the nearest floats, and can
+be just under or over the true values. So rounding `length()` up doesn't always give a limit that's
+accepted. After a drive from (0, 0) to (100000000, 1), it reads 100000000, but the least limit that
+fits is 100000001. Beyond 2^53, it can also read more than a limit that the tether is within.
 
-Setting a limit takes no longer than a step that passes no peg, with the same exception.
+## Time and memory
+Time and memory follow the pegs that a path passes to the north or south, however far off they are.
+A tiny step south of a north-south fence of 100,000 pegs passes them all, and took 23 ms. Each lap of
+a tether past a distant row of 100,000 pegs kept about 50 MB.
 
-A tether holds about 300 bytes for each time that its taut path passes north or south of a peg, and
-nothing for its steps.
+A board's call takes time in proportion to the path's points plus how often it passes a peg, times a
+logarithm, even if its record ends up empty. `tighten` also visits every peg, to count its turns. A
+slalom through a million pegs is tightened in about 0.2 s, and a scribble of 10,000 long segments
+among 10,000 pegs, whose record has 16 million crossings, in about 2 s. A path's length is worked out
+on each call, in about 0.25 s for a million segments, or longer if it's almost exactly halfway between
+two floats.
+
+A tether's step, driven or tried, with its length and peak read, takes time for each peg that it
+passes, and none for the others. It gets slower only by a logarithm as the history or the contacts
+grow, however many contacts it makes or releases. That's about 1 microsecond, and 0.5 more for each
+peg passed, so a slalom through 100,000 pegs takes about 0.13 s. Setting a limit takes no longer than
+a step that passes no peg. The exception to both is a length that misses the limit, or a tie between
+two floats, by less than about 2^-128 for each contact. Then the whole taut path is measured.
+`taut_path()` takes as long as tightening does.
+
+A tether holds about 300 bytes for each time that its taut path passes a peg, and nothing for its
+steps. A copy of a tether takes memory for its whole record, so 1,000 copies with 100,000 contacts
+took 850 MB.
 
 ## What's proved
 These hold for all pegs, paths and drives. The claims are in taut.stet and tether.stet, and each
@@ -213,3 +242,8 @@ angles, and find the first collision by its distance.
 
 The times and memory above were measured. One script tightens paths of a million points, and another
 drives tethers and changes their limits among 100,000 pegs.
+
+## Changing the package
+ARCHITECTURE.md says where to start reading and where a test belongs, and NOTES.md lists the rules
+that must always hold. A change has to pass `stet prove --thorough` and
+`stet test --thorough --scripts`.
