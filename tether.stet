@@ -103,11 +103,13 @@ pub fn Tether.new(board: Board, anchor: Point, limit: Int? = none) -> Tether fai
 
 pub spec fn Tether.is_on(self, board: Board) -> Bool { @layout == board.layout }
 
-// Whether the tether is within a limit, by its own exact measure of its length. This checks
-// `is_valid_limit` and `is_over_limit`, so it mustn't call them.
-pub spec fn Tether.fits(self, limit: Int?) -> Bool {
+// Whether the tether is within a limit, by its own exact measure of its length.
+pub spec fn Tether.fits(self, limit: Int?) -> Bool { is_within(@sleeve, @end, limit) }
+
+// This checks `is_valid_limit` and `is_over_limit`, so it mustn't call them.
+spec fn is_within(sleeve: Sleeve, end: Point, limit: Int?) -> Bool {
   most = limit else return true
-  most >= 0 and not @sleeve.taut_to(@end).exceeds(u64(most))
+  most >= 0 and not sleeve.taut_to(end).exceeds(u64(most))
 }
 
 // Whether a drive touches a peg.
@@ -158,6 +160,7 @@ pub fn Tether.try_drive(self, points: [Point]) -> Forecast fails DriveRefusal {
 fn Tether.plan(self, points: [Point]) -> Plan fails DriveRefusal {
   claim if fails refusal { @may_refuse_with(points, refusal) } else { not @hits_a_peg(points) }
   claim if succeeds { @joins_up(result.drive_record, points) }
+  claim if succeeds and @fits(@limit) { is_within(result.sleeve, points.last() else @end, @limit) }
 
   var plan = Plan { sleeve: @sleeve, forecast: @reading }
   for segment, to in points {
