@@ -124,11 +124,7 @@ pub fn add_segment(edit record: List<Crossing>, pegs: SortedPegs, from: Point, t
 pub fn join(edit record: List<Crossing>, later: [Crossing]) {
   claim record == canceled_onto(old record, later)
 
-  for at, crossing in later {
-    invariant record == canceled_onto(old record, later[..at])
-
-    push_or_cancel(edit record, crossing)
-  }
+  for crossing in later { push_or_cancel(edit record, crossing) }
 }
 
 fn push_or_cancel(edit record: List<Crossing>, next: Crossing) {
