@@ -7,8 +7,9 @@ pass the pegs in equivalent ways. It can also drive a tether a step at a time, w
 length that can change during the job.
 
 ## Getting started
-Make a project and add the package to it, where DIR is the path of this folder. Adding the package
-and building against it takes about a minute the first time, while Stet proves that it can't panic.
+Make a project and add the package to it, where DIR is the path of this folder. The first time,
+adding the package and building against it can take about a minute, while Stet proves that it can't
+panic.
 
 ```sh
 stet new hello tool empty
